@@ -1,0 +1,40 @@
+// What's known of an edition, and how copies and sets inherit it.
+import json { Json }
+import ./line { Line }
+
+pub type Positive = Int where it >= 1
+
+pub data Details is Json {
+  title: Line? = none,
+  subtitle: Line? = none,
+  authors: List<Line>? = none,
+  translator: Line? = none,
+  publisher: Line? = none,
+  year: Positive? = none,
+  printing: Positive? = none,
+  isbn: Line? = none,
+  language: Line? = none,
+  binding: Line? = none,
+  pages: Positive? = none,
+  category: Line? = none,
+  volume_count: Positive? = none,
+}
+
+// Fills in from `parent` whatever isn't given here.
+pub fn Details.inherit(self, parent: Details) -> Details {
+  Details {
+    title: @title else parent.title,
+    subtitle: @subtitle else parent.subtitle,
+    authors: @authors else parent.authors,
+    translator: @translator else parent.translator,
+    publisher: @publisher else parent.publisher,
+    year: @year else parent.year,
+    printing: @printing else parent.printing,
+    isbn: @isbn else parent.isbn,
+    language: @language else parent.language,
+    binding: @binding else parent.binding,
+    pages: @pages else parent.pages,
+    category: @category else parent.category,
+    volume_count: @volume_count else parent.volume_count,
+  }
+}

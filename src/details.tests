@@ -1,0 +1,9 @@
+test "details with nothing of their own are their parent's, and their own come first" (
+  own: Details,
+  parent: Details,
+) {
+  expect Details {}.inherit(parent) == parent
+  expect own.inherit(Details {}) == own
+  expect own.inherit(parent).inherit(own) == own.inherit(parent)
+  expect own.inherit(own.inherit(parent)) == own.inherit(parent)
+}

@@ -1,0 +1,84 @@
+// The stock file, in which sellers describe each copy once.
+import format
+import json { Json }
+import ./details { Details, Positive }
+import ./grades { Grade }
+import ./line { Line }
+
+// A feed lists a set's copies with spaces between their ids.
+pub type Id = Text where is_id(it), "has to be one word"
+pub type Price = Decimal(2) where it > 0, "has to be more than 0"
+
+fn is_id(text: Str) -> Bool {
+  not text.is_empty() and not text.has(' ') and not text.has_controls()
+}
+
+pub table DefectKind | label: Str {
+  missing_pages      | "Eksik sayfa"
+  torn_pages         | "Yırtık sayfa"
+  loose_binding      | "Cildi gevşek"
+  water_damage       | "Su hasarı"
+  stains             | "Leke"
+  foxing             | "Sararma"
+  underlining        | "Altı çizili satırlar"
+  writing            | "El yazısı notlar"
+  library_stamp      | "Kütüphane damgası"
+  cover_wear         | "Kapakta yıpranma"
+  missing_jacket     | "Şömizi eksik"
+  other              | "Kusur"
+}
+
+pub table Signer | label: Str {
+  author         | "Yazarından imzalı"
+  translator     | "Çevirmeninden imzalı"
+  illustrator    | "Çizerinden imzalı"
+}
+
+pub data Defect { kind: DefectKind, detail: Line? = none }
+pub data Signature { by: Signer, to: Line? = none }
+
+pub data Edition { id: Id, details: format.Flat<Details> }
+
+// One physical copy. Its own details override its edition's.
+pub data Book {
+  id: Id,
+  seller: Line,
+  edition: Id,
+  grade: Grade,
+  price: Price? = none,
+  volumes: List<Positive> = [],
+  set: Id? = none,
+  defects: List<Defect> = [],
+  signatures: List<Signature> = [],
+  note: Line? = none,
+  details: format.Flat<Details>,
+}
+
+// Volumes that are sold together. Its copies name it, so a copy can't be in two.
+pub data BookSet { id: Id, price: Price, details: format.Flat<Details> }
+
+pub data Stock is Json { editions: List<Edition>, copies: List<Book>, sets: List<BookSet> = [] }
+
+pub data RepeatedId { id: Text }
+
+RepeatedId is Shown {
+  fn text(self) -> LogLine { "the id {@id} is used twice" }
+}
+
+// An unknown field is refused, since a misspelled "defects" would hide a copy's faults.
+pub fn read(source: [u8]) -> Stock {
+  stock = json.decode_strict<Stock>(source)
+  check_distinct(stock.editions.map(edition => edition.id))
+
+  // Copies and sets are listed side by side in a feed, so they can't share an id either.
+  check_distinct(stock.copies.map(book => book.id) + stock.sets.map(set => set.id))
+  stock
+}
+
+fn check_distinct(ids: [Id]) {
+  var seen = Set<Text>()
+  for id in ids {
+    if seen.has(id) { fail RepeatedId { id } }
+    seen.add(id)
+  }
+}

@@ -1,0 +1,42 @@
+import ./helpers { line }
+
+fn with_copy(fields: Str) -> Text {
+  `{"editions": [{"id": "e", "title": "Çile", "year": 1962, "publisher": "Bedir"}], "copies": [`
+    + `{"id": "k", "seller": "Ada", "edition": "e", "grade": "good", `
+    + fields
+    + "}]}"
+}
+
+fn refusal(source: Str) -> Text {
+  _ = read(source) catch e { return "{e}" }
+  "accepted"
+}
+
+test "a copy inherits what it doesn't override" {
+  stock = read(with_copy(`"year": 1969, "price": 120.5`))
+  expect stock.copies[0].price == 120.50
+  expect stock.copies[0].details.value.inherit(stock.editions[0].details.value)
+    == Details { title: line("Çile"), publisher: line("Bedir"), year: 1969 }
+}
+
+test "a misspelled field or defect is refused" {
+  expect refusal(with_copy(`"defect": [{"kind": "missing_pages"}]`))
+    .contains("Did you mean defects?")
+  expect refusal(with_copy(`"defects": [{"kind": "missing_page"}]`))
+    .contains("copies[0].defects[0].kind")
+}
+
+test "values are checked as they're read" {
+  expect refusal(with_copy(`"price": 0`)) == `"copies[0].price": has to be more than 0`
+  expect refusal(with_copy(`"price": 1.005`)).contains("copies[0].price")
+  expect refusal(with_copy(`"title": " "`)).contains("can't be blank")
+  expect refusal(with_copy(`"volumes": [0]`)).contains("copies[0].volumes[0]")
+  expect refusal(with_copy(`"set": "a b"`)) == `"copies[0].set": has to be one word`
+}
+
+test "an id can't be used twice" {
+  expect read(`{"editions": [{"id": "e"}, {"id": "e"}], "copies": []}`) fails RepeatedId { id: "e" }
+  expect read(with_copy(`"price": 1}], "sets": [{"id": "k", "price": 1`)) fails RepeatedId {
+    id: "k",
+  }
+}
