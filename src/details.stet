@@ -38,3 +38,27 @@ pub fn Details.inherit(self, parent: Details) -> Details {
     volume_count: @volume_count else parent.volume_count,
   }
 }
+
+// What a set can take from its volumes: whatever they all agree on, apart from a count of pages. So
+// one first printing among reprints doesn't make the set a first printing.
+pub fn in_common(volumes: [Details]) -> Details {
+  Details {
+    title: agreed(volumes.map(volume => volume.title)),
+    subtitle: agreed(volumes.map(volume => volume.subtitle)),
+    authors: agreed(volumes.map(volume => volume.authors)),
+    translator: agreed(volumes.map(volume => volume.translator)),
+    publisher: agreed(volumes.map(volume => volume.publisher)),
+    year: agreed(volumes.map(volume => volume.year)),
+    printing: agreed(volumes.map(volume => volume.printing)),
+    isbn: agreed(volumes.map(volume => volume.isbn)),
+    language: agreed(volumes.map(volume => volume.language)),
+    binding: agreed(volumes.map(volume => volume.binding)),
+    category: agreed(volumes.map(volume => volume.category)),
+    volume_count: agreed(volumes.map(volume => volume.volume_count)),
+  }
+}
+
+fn agreed<T: Equal + Copy>(values: [T?]) -> T? {
+  first = try values.first()
+  if values.all(value => value == first) { first } else { none }
+}

@@ -7,3 +7,8 @@ test "details with nothing of their own are their parent's, and their own come f
   expect own.inherit(parent).inherit(own) == own.inherit(parent)
   expect own.inherit(own.inherit(parent)) == own.inherit(parent)
 }
+
+test "volumes have in common only what they all state" (volume: Details) {
+  expect in_common([volume, volume]) == Details { ..volume, pages: none }
+  expect in_common([volume, Details {}]) == Details {}
+}

@@ -1,4 +1,39 @@
 // Helpers that several modules' tests share.
 import ./line { Line }
+import ./offers { Items, Offer }
+import ./stock
 
 pub fn line(text: Str) -> Line { Line.read(text) else panic("a test's line isn't blank") }
+
+const editions = `
+  {"id": "novel", "title": "Saatleri Ayarlama Enstitüsü", "authors": ["Ahmet Hamdi Tanpınar"],
+   "publisher": "Remzi Kitabevi", "year": 1961, "printing": 1, "category": "Edebiyat/Roman"},
+  {"id": "saga", "title": "İnce Memed", "authors": ["Yaşar Kemal"], "volume_count": 4,
+   "year": 2004, "category": "Edebiyat/Roman"},
+  {"id": "blank"}
+  `
+
+// A copy's JSON, with the fields that are the same in most tests filled in.
+pub fn book(id: Str, edition: Str, fields: Str, grade: Str = "good", seller: Str = "Ada") -> Text {
+  "\{\"id\": \"{id}\", \"seller\": \"{seller}\", \"edition\": \"{edition}\", \"grade\": \"{grade}\", {fields}}"
+}
+
+// The items of a stock with these copies, and a set "s" that has these fields beside its price.
+pub fn items_of(copies: [Text], set_fields: Str = "") -> Items {
+  source = `{"editions": [`
+    + editions
+    + `], "copies": [`
+    + copies.join(", ")
+    + `], "sets": [{"id": "s", "price": 900`
+    + set_fields
+    + "}]}"
+  offers.items(stock.read(source) catch e { panic("a test's stock is valid: {e}") })
+}
+
+// The set if it can be sold, and otherwise the first copy.
+pub fn offer_of(copies: [Text]) -> Offer {
+  items = items_of(copies)
+  if items.sets[0].outcome is :ready(offer) { return offer }
+  :ready(offer) = items.copies[0].outcome else panic("a test's copy can be sold")
+  offer
+}

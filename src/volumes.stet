@@ -19,7 +19,9 @@ pub fn missing(present: [Positive], count: Positive) -> List<Run> {
   var gaps = List<Run>(), highest = 0
   for at, volume in ascending {
     invariant highest == if at == 0 { 0 } else { ascending[at - 1] }
-    invariant every v: Int { includes(gaps, v) == (1 <= v <= highest and not ascending.has(v)) }
+    invariant every v: Int {
+      includes(gaps, v) == (1 <= v <= highest and not ascending.has(v))
+    }
 
     if volume - 1 > highest { gaps.push(Run { first: highest + 1, last: volume - 1 }) }
     highest = volume

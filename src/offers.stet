@@ -1,0 +1,185 @@
+// What the stock has for sale, before any outlet's rules: each copy alone, and each set.
+import ./details { Details, Positive }
+import ./grades { Grade }
+import ./line { Line }
+import ./stock { Book, BookSet, Id, Price, Stock }
+import ./volumes { Run }
+
+// A copy or a set that's described well enough to sell.
+pub data Offer {
+  id: Id,
+  title: Line,
+  details: Details,
+  price: Price,
+  books: List<Book>,
+  volume_count: Positive,
+} where books.size > 0
+
+// Why no outlet can be given a copy or a set.
+pub type Problem =
+  | unknown_edition(Id)
+  | unknown_set(Id)
+  | no_title
+  | no_price
+  | only_in_set(Id)
+  | volumes_unstated
+  | no_such_volume(Int)
+  | repeated_volume(Int)
+  | unexplained_defect
+  | empty_set
+  | flawed_copy(Id)
+  | several_sellers
+  | not_one_work
+
+// Enough for a seller to recognize a copy or a set, even one that's badly described.
+pub data Label { id: Id, seller: Line?, title: Line? }
+
+pub type Outcome = ready(Offer) | flawed(Problem)
+pub data Item { label: Label, outcome: Outcome }
+pub data Items { sets: List<Item>, copies: List<Item> }
+
+pub fn Problem.message(self) -> Text {
+  match self {
+    :unknown_edition(id) => "there's no edition {id}"
+    :unknown_set(id) => "there's no set {id}"
+    :no_title => "it has no title"
+    :no_price => "it has no price"
+    :only_in_set(id) => "its set {id} isn't listed, and it has no price of its own"
+    :volumes_unstated => "the work has several volumes, and the copy doesn't say which it is"
+    :no_such_volume(volume) => "volume {volume} is beyond the work's volume_count"
+    :repeated_volume(volume) => "it has volume {volume} twice"
+    :unexplained_defect => "a defect of the kind other needs a detail"
+    :empty_set => "no copy belongs to it"
+    :flawed_copy(id) => "its copy {id} is held back"
+    :several_sellers => "its copies have different sellers"
+    :not_one_work => "it and its copies need the same volume_count, of 2 or more"
+  }
+}
+
+pub fn Offer.seller(self) -> Line { @books[0].seller }
+
+// A set is only as good as its worst volume.
+pub fn Offer.grade(self) -> Grade {
+  claim every book in @books { result.quality <= book.grade.quality }
+  claim any book in @books { result == book.grade }
+
+  worst = @books.min_by(book => book.grade.quality) else panic("an offer has a copy")
+  worst.grade
+}
+
+pub fn Offer.volumes(self) -> List<Positive> { @books.flat_map(book => book.volumes) }
+
+pub fn Offer.missing_volumes(self) -> List<Run> { volumes.missing(@volumes(), @volume_count) }
+
+pub fn Offer.lacks_pages(self) -> Bool {
+  @books.any(book => book.defects.any(defect => defect.kind is :missing_pages))
+}
+
+pub fn items(stock: Stock) -> Items {
+  index = Index {
+    editions: Map.of(stock.editions, edition => (edition.id, edition.details.value)),
+    sets: Set.of(stock.sets.map(set => set.id)),
+  }
+
+  members = stock.copies.group_by(book => book.set)
+  Items {
+    sets: stock.sets.map(set => index.set_item(set, members.get(set.id) else [])),
+    copies: stock.copies.map(book => index.copy_item(book)),
+  }
+}
+
+type Index { editions: Map<Id, Details>, sets: Set<Id> }
+
+fn Index.details_of(self, book: Book) -> Details {
+  if @editions.get(book.edition) is some(edition) {
+    book.details.value.inherit(edition)
+  } else {
+    book.details.value
+  }
+}
+
+fn Index.copy_item(self, book: Book) -> Item {
+  known = @details_of(book)
+  label = Label { id: book.id, seller: book.seller, title: known.title }
+  offer = @offer_alone(book, known) catch problem {
+    return Item { label, outcome: :flawed(problem) }
+  }
+
+  Item { label, outcome: :ready(offer) }
+}
+
+fn Index.set_item(self, set: BookSet, books: [Book]) -> Item {
+  known = set.details.value.inherit(details.in_common(books.map(book => @details_of(book))))
+  label = Label { id: set.id, seller: books.first()?.seller, title: known.title }
+  offer = @offer_together(set, books, known) catch problem {
+    return Item { label, outcome: :flawed(problem) }
+  }
+
+  Item { label, outcome: :ready(offer) }
+}
+
+// A copy in a set is only for sale alone if its seller gave it a price.
+fn Index.offer_alone(self, book: Book, known: Details) -> Offer {
+  checked = @checked(book)
+  title = known.title else fail Problem.no_title
+  price = book.price
+    else fail if book.set is some(id) { Problem.only_in_set(id) } else { Problem.no_price }
+  Offer {
+    id: book.id,
+    title,
+    details: known,
+    price,
+    books: [checked],
+    volume_count: known.volume_count else 1,
+  }
+}
+
+fn Index.offer_together(self, set: BookSet, books: [Book], known: Details) -> Offer {
+  if books.is_empty() { fail Problem.empty_set }
+
+  var checked = List<Book>()
+  for book in books {
+    checked.push(@checked(book) catch _ { fail Problem.flawed_copy(book.id) })
+  }
+
+  if books.any(book => book.seller != books[0].seller) { fail Problem.several_sellers }
+
+  volume_count = known.volume_count else fail Problem.not_one_work
+  if volume_count < 2 or books.any(book => @details_of(book).volume_count != volume_count) {
+    fail Problem.not_one_work
+  }
+
+  check_no_repeats(checked.flat_map(book => book.volumes))
+  title = known.title else fail Problem.no_title
+  checked.sort_by(book => book.volumes.min() else panic("a checked copy has a volume"))
+  Offer { id: set.id, title, details: known, price: set.price, books: checked, volume_count }
+}
+
+// Returns the copy with its volumes filled in. Only a one-volume work is assumed to be all there.
+fn Index.checked(self, book: Book) -> Book {
+  if not @editions.has(book.edition) { fail Problem.unknown_edition(book.edition) }
+  if book.set is some(id) and not @sets.has(id) { fail Problem.unknown_set(id) }
+  if book.defects.any(defect => defect.kind is :other and defect.detail is none) {
+    fail Problem.unexplained_defect
+  }
+
+  volume_count = @details_of(book).volume_count else 1
+  if book.volumes.is_empty() {
+    if volume_count > 1 { fail Problem.volumes_unstated }
+    return Book { ..book, volumes: [1] }
+  }
+
+  if book.volumes.first_where(volume => volume > volume_count) is some(volume) {
+    fail Problem.no_such_volume(volume)
+  }
+
+  check_no_repeats(book.volumes)
+  book
+}
+
+fn check_no_repeats(numbers: [Positive]) {
+  ascending = numbers.sorted()
+  for at in 1..ascending.size {
+    if ascending[at] == ascending[at - 1] { fail Problem.repeated_volume(ascending[at]) }
+  }
+}

@@ -1,0 +1,68 @@
+import ./helpers { book, items_of, line, offer_of }
+
+fn copy_outcome(edition: Str, fields: Str) -> Outcome {
+  items_of([book("k", edition, fields)]).copies[0].outcome
+}
+
+fn volume(number: Int, fields: Str = "", grade: Str = "good") -> Text {
+  book("v{number}", "saga", "\"set\": \"s\", \"volumes\": [{number}]{fields}", grade)
+}
+
+test "a copy of a one-volume work is complete" {
+  offer = offer_of([book("k", "novel", `"price": 50, "year": 1987`)])
+  expect offer.title == line("Saatleri Ayarlama Enstitüsü") and offer.details.year == 1987
+  expect offer.missing_volumes().is_empty() and not offer.lacks_pages()
+}
+
+test "a volume that's sold alone lacks the others" {
+  offer = offer_of([book("k", "saga", `"price": 50, "volumes": [2]`)])
+  expect volumes.describe(offer.missing_volumes()) == "1, 3-4"
+}
+
+test "a badly described copy can't be sold" {
+  expect copy_outcome("nope", `"price": 1`) == :flawed(:unknown_edition("nope"))
+  expect copy_outcome("novel", `"price": 1, "set": "t"`) == :flawed(:unknown_set("t"))
+  expect copy_outcome("blank", `"price": 1`) == :flawed(:no_title)
+  expect copy_outcome("novel", `"year": 1`) == :flawed(:no_price)
+  expect copy_outcome("saga", `"set": "s", "volumes": [1]`) == :flawed(:only_in_set("s"))
+  expect copy_outcome("saga", `"price": 1`) == :flawed(:volumes_unstated)
+  expect copy_outcome("saga", `"price": 1, "volumes": [4, 5]`) == :flawed(:no_such_volume(5))
+  expect copy_outcome("novel", `"price": 1, "volumes": [2]`) == :flawed(:no_such_volume(2))
+  expect copy_outcome("saga", `"price": 1, "volumes": [2, 1, 2]`) == :flawed(:repeated_volume(2))
+  expect copy_outcome("novel", `"price": 1, "defects": [{"kind": "other"}]`)
+    == :flawed(:unexplained_defect)
+}
+
+test "a set has its worst volume's grade, and the details that its volumes share" {
+  offer = offer_of([
+    volume(4, `, "printing": 1`, "new"),
+    volume(1, `, "defects": [{"kind": "missing_pages"}]`, "fair"),
+    volume(2),
+  ])
+  expect offer.id == "s" and offer.price == 900 and offer.grade() == :fair
+  expect offer.books.map(member => member.id) == ["v1", "v2", "v4"]
+  expect offer.details.year == 2004 and offer.details.printing is none
+  expect volumes.describe(offer.missing_volumes()) == "3" and offer.lacks_pages()
+}
+
+test "a set whose volumes have different titles needs its own" {
+  members = [volume(1), volume(2, `, "title": "İkinci Kitap"`)]
+  expect items_of(members).sets[0].outcome == :flawed(:no_title)
+  expect items_of(members, `, "title": "Dörtleme"`).sets[0].outcome is :ready(offer)
+    and offer.title == line("Dörtleme")
+}
+
+test "a set that doesn't hold together can't be sold" {
+  expect items_of([]).sets[0].outcome == :flawed(:empty_set)
+  expect items_of([volume(1), volume(5)]).sets[0].outcome == :flawed(:flawed_copy("v5"))
+  expect items_of([volume(1)], `, "volume_count": 2`).sets[0].outcome == :flawed(:not_one_work)
+
+  novel = book("k", "novel", `"set": "s"`)
+  expect items_of([volume(2), novel]).sets[0].outcome == :flawed(:not_one_work)
+
+  twin = book("k", "saga", `"set": "s", "volumes": [1]`)
+  expect items_of([volume(1), twin]).sets[0].outcome == :flawed(:repeated_volume(1))
+
+  neighbors = book("k", "saga", `"set": "s", "volumes": [2]`, seller: "Moda")
+  expect items_of([volume(1), neighbors]).sets[0].outcome == :flawed(:several_sellers)
+}
