@@ -1,6 +1,7 @@
 // Helpers that several modules' tests share.
 import ./line { Line }
 import ./offers { Items, Offer }
+import ./outlets { Outlet }
 import ./stock
 
 pub fn line(text: Str) -> Line { Line.read(text) else panic("a test's line isn't blank") }
@@ -36,4 +37,16 @@ pub fn offer_of(copies: [Text]) -> Offer {
   if items.sets[0].outcome is :ready(offer) { return offer }
   :ready(offer) = items.copies[0].outcome else panic("a test's copy can be sold")
   offer
+}
+
+// An outlet with two grades, and a place for literature.
+pub fn outlet_with(limits: Str = `"title": 80`, fields: Str = "") -> Outlet {
+  source = `[{"name": "pazar", "format": "csv", "categories": {"Edebiyat": "10"}, "grades": [`
+    + `{"label": "A", "at_least": "like_new"}, {"label": "B", "at_least": "fair"}], "limits": {`
+    + limits
+    + "}"
+    + fields
+    + "}]"
+  all = outlets.read(source) catch e { panic("a test's outlet is valid: {e}") }
+  all[0]
 }

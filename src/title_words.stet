@@ -38,6 +38,13 @@ pub fn draft(offer: Offer, case: Case) -> Draft {
 
 // This is in capitals at every outlet, so that it stands out.
 pub fn warning(offer: Offer) -> Text {
+  claim result.contains("EKSİK SAYFA") == any book in offer.books {
+    any defect in book.defects { defect.kind is :missing_pages }
+  }
+
+  claim (result.contains("EKSİK") and result.contains("CİLT"))
+    == not offer.missing_volumes().is_empty()
+
   match (offer.lacks_pages(), not offer.missing_volumes().is_empty()) {
     (true, true) => " (EKSİK SAYFA VE CİLT)"
     (true, false) => " (EKSİK SAYFA)"

@@ -1,0 +1,154 @@
+// An offer as one outlet shows it.
+import ./abbreviations
+import ./descriptions
+import ./details { Details }
+import ./grades
+import ./lengths { Limit, is_within }
+import ./line { Line }
+import ./offers { Offer }
+import ./outlets { Field, Outlet }
+import ./stock { Id, Price }
+import ./title_words
+import ./titles
+
+// A row of a feed. `copies` has the ids of the copies that a buyer gets.
+pub data Listing {
+  id: Id,
+  seller: Line,
+  title: Text,
+  author: Text?,
+  translator: Text?,
+  publisher: Text?,
+  year: Int?,
+  printing: Int?,
+  isbn: Line?,
+  language: Line?,
+  binding: Line?,
+  pages: Int?,
+  category: Line,
+  grade: Line,
+  price: Price,
+  description: Text,
+  copies: List<Id>,
+}
+
+// Why one outlet can't be given an offer.
+pub type Refusal =
+  | below_scale(grades.Grade)
+  | no_category(Line?)
+  | title_too_long
+  | faults_too_long
+  | field_unknown(Field)
+  | field_too_long(Field)
+
+pub fn Refusal.message(self) -> Text {
+  match self {
+    :below_scale(grade) => "the outlet has no grade as low as {grade.name}"
+    :no_category(some(category)) => "the outlet has no category for {category}"
+    :no_category(none) => "it has no category"
+    :title_too_long =>
+      "its title can't fit without cutting a word or dropping the volume or a warning"
+    :faults_too_long => "its faults don't all fit in the description"
+    :field_unknown(field) => "the outlet requires {field.name}, which isn't given"
+    :field_too_long(field) => "the outlet requires {field.name}, which doesn't fit"
+  }
+}
+
+// The label is on the outlet's scale, and promises no more than any of the copies can keep.
+pub spec fn is_fairly_graded(listing: Listing, offer: Offer, outlet: Outlet) -> Bool {
+  any step in outlet.grades {
+    step.label == listing.grade
+      and every book in offer.books { step.at_least.quality <= book.grade.quality }
+  }
+}
+
+pub fn list(offer: Offer, outlet: Outlet) -> Listing {
+  claim if succeeds {
+    result.id == offer.id and result.copies == offer.books.map(book => book.id)
+  }
+
+  claim if succeeds { is_fairly_graded(result, offer, outlet) }
+  claim if succeeds { is_within(result.title, outlet.limits.of_title()) }
+  claim if succeeds { result.title.ends_with(title_words.warning(offer)) }
+  claim if succeeds {
+    result.description.starts_with(descriptions.disclosure(offer))
+  }
+
+  limits = outlet.limits
+  known = offer.details
+  grade =
+    grades.translate(offer.grade(), outlet.grades) else fail Refusal.below_scale(offer.grade())
+  category = outlet.category_for(known.category) else fail Refusal.no_category(known.category)
+  title = titles.fit(title_words.draft(offer, outlet.title_case), limits.of_title())
+    else fail Refusal.title_too_long
+  description =
+    descriptions.fit(offer, limits.of(limits.description)) else fail Refusal.faults_too_long
+
+  translators: List<Line> = if known.translator is some(name) { [name] } else { [] }
+  listing = Listing {
+    id: offer.id,
+    seller: offer.seller(),
+    title: title.text(),
+    author: fit_names(known.authors else [], limits.of(limits.author)),
+    translator: fit_names(translators, limits.of(limits.translator)),
+    publisher: fit_publisher(known.publisher, limits.of(limits.publisher)),
+    year: known.year,
+    printing: known.printing,
+    isbn: known.isbn,
+    language: known.language,
+    binding: known.binding,
+    pages: known.pages,
+    category,
+    grade: grade.label,
+    price: offer.price,
+    description,
+    copies: offer.books.map(book => book.id),
+  }
+
+  for field in outlet.required {
+    if not is_known(field, known) { fail Refusal.field_unknown(field) }
+    if is_left_out(field, listing) { fail Refusal.field_too_long(field) }
+  }
+
+  listing
+}
+
+fn is_known(field: Field, known: Details) -> Bool {
+  match field {
+    :author => known.authors is some(authors) and not authors.is_empty()
+    :translator => known.translator is not none
+    :publisher => known.publisher is not none
+    :year => known.year is not none
+    :printing => known.printing is not none
+    :isbn => known.isbn is not none
+    :language => known.language is not none
+    :binding => known.binding is not none
+    :pages => known.pages is not none
+  }
+}
+
+fn is_left_out(field: Field, listing: Listing) -> Bool {
+  match field {
+    :author => listing.author is none
+    :translator => listing.translator is none
+    :publisher => listing.publisher is none
+    :year | :printing | :isbn | :language | :binding | :pages => false  // These have no limits.
+  }
+}
+
+fn fit_names(names: [Line], limit: Limit?) -> Text? {
+  if names.is_empty() { return none }
+
+  short = names.map(name => abbreviations.of_name(name.value).map(forms => forms.1).join(" "))
+  full_or_short(names.map(name => name.value).join(", "), short.join(", "), limit)
+}
+
+fn fit_publisher(publisher: Line?, limit: Limit?) -> Text? {
+  name = (try publisher).value
+  full_or_short(name, name.words().map(word => abbreviations.of_word(word)).join(" "), limit)
+}
+
+fn full_or_short(full: Str, short: Str, limit: Limit?) -> Text? {
+  given = limit else return full
+  if given.allows(full) { full } else if given.allows(short) { short } else { none }
+}

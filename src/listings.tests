@@ -1,0 +1,75 @@
+import ./helpers { book, line, offer_of, outlet_with }
+
+fn novel(fields: Str = "", grade: Str = "very_good") -> Offer {
+  offer_of([book("k", "novel", `"price": 450.5` + fields, grade)])
+}
+
+test "a listing has the outlet's category, grade, case and lengths" {
+  outlet = outlet_with(
+    `"title": 45, "description": 40, "author": 15, "publisher": 10`,
+    `, "title_case": "upper"`,
+  )
+  expect list(novel(`, "defects": [{"kind": "stains"}], "translator": "Maureen Freely"`), outlet)
+    == Listing {
+      id: "k",
+      seller: line("Ada"),
+      title: "SAATLERİ AYARLAMA ENSTİTÜSÜ - A. H. TANPINAR",
+      author: "A. H. Tanpınar",
+      translator: "Maureen Freely",
+      publisher: "Remzi Kit.",
+      year: 1961,
+      printing: 1,
+      isbn: none,
+      language: none,
+      binding: none,
+      pages: none,
+      category: line("10"),
+      grade: line("B"),
+      price: 450.50,
+      description: "Leke. Saatleri Ayarlama Enstitüsü. 1961.",
+      copies: ["k"],
+    }
+}
+
+test "an offer that the outlet has no place for is refused" {
+  expect list(novel(grade: "poor"), outlet_with()) fails Refusal.below_scale(:poor)
+  expect list(novel(`, "category": "Tarih"`), outlet_with()) fails Refusal.no_category(
+    line("Tarih")
+  )
+}
+
+test "a copy is refused before its missing pages go unmentioned" {
+  incomplete = novel(`, "defects": [{"kind": "missing_pages"}]`)
+  tightest = list(incomplete, outlet_with(`"title": 24, "description": 12`))
+  expect tightest.title == "Saatleri … (EKSİK SAYFA)" and tightest.description == "Eksik sayfa."
+  expect list(incomplete, outlet_with(`"title": 23`)) fails Refusal.title_too_long
+  expect list(
+    incomplete,
+    outlet_with(`"title": 24, "description": 11`),
+  ) fails Refusal.faults_too_long
+}
+
+test "each required field has to be known" {
+  field = each(Field.all)
+  outlet = outlet_with(fields: ", \"required\": [\"{field.name}\"]")
+  bare = offer_of([
+    book("k", "blank", `"price": 1, "title": "T", "category": "Edebiyat", "authors": []`),
+  ])
+  expect list(bare, outlet) fails Refusal.field_unknown(field)
+
+  complete = novel(`, "translator": "T", "isbn": "1", "language": "L", "binding": "B", "pages": 9`)
+  expect list(complete, outlet).id == "k"
+}
+
+test "a name that doesn't fit is left out, unless it's required" {
+  limits = `"title": 80, "author": 3, "translator": 3, "publisher": 3`
+  translated = novel(`, "translator": "Maureen Freely"`)
+  expect list(translated, outlet_with(limits))
+    is Listing { author: none, translator: none, publisher: none, .. }
+
+  field = each(Field.author, Field.translator, Field.publisher)
+  expect list(
+    translated,
+    outlet_with(limits, ", \"required\": [\"{field.name}\"]"),
+  ) fails Refusal.field_too_long(field)
+}
