@@ -35,7 +35,10 @@ pub type Problem =
 pub data Label { id: Id, seller: Line?, title: Line? }
 
 pub type Outcome = ready(Offer) | flawed(Problem)
+
 pub data Item { label: Label, outcome: Outcome }
+  where if outcome is :ready(offer) { offer.id == label.id } else { true }
+
 pub data Items { sets: List<Item>, copies: List<Item> }
 
 pub fn Problem.message(self) -> Text {
