@@ -1,4 +1,5 @@
 // An offer as one outlet shows it.
+import json { Json }
 import ./abbreviations
 import ./descriptions
 import ./details { Details }
@@ -31,6 +32,8 @@ pub data Listing {
   description: Text,
   copies: List<Id>,
 }
+
+pub Listing is Json
 
 // Why one outlet can't be given an offer.
 pub type Refusal =

@@ -1,0 +1,73 @@
+// Writes feeds, and the list of what's held back, as text.
+import csv
+import json
+import ./feeds { Feed }
+import ./listings { Listing }
+import ./outlets { Format, Outlet }
+
+pub fn feed_text(feed: Feed, format: Format) -> Text {
+  rows = feed.sets + feed.singles
+  match format {
+    :csv => csv_feed(rows)
+    :json => json.pretty(json.encode(rows)) + "\n"
+  }
+}
+
+fn csv_feed(rows: [Listing]) -> Text {
+  var writer = csv.Writer.for_programs(',')
+  writer.write_row([
+    "id", "seller", "title", "author", "translator", "publisher", "year", "printing", "isbn",
+    "language", "binding", "pages", "category", "grade", "price", "description", "copies",
+  ])
+  for row in rows {
+    writer.write_row([
+      row.id,
+      row.seller.value,
+      row.title,
+      cell(row.author),
+      cell(row.translator),
+      cell(row.publisher),
+      cell(row.year),
+      cell(row.printing),
+      cell(row.isbn),
+      cell(row.language),
+      cell(row.binding),
+      cell(row.pages),
+      row.category.value,
+      row.grade.value,
+      row.price.text(),
+      row.description,
+      row.copies.join(" "),
+    ])
+  }
+
+  writer.take_text()
+}
+
+fn cell<T: Shown>(value: T?) -> Text {
+  if value is some(known) { "{known}" } else { "" }
+}
+
+// People open this in a spreadsheet. A Turkish one expects semicolons, and needs the byte-order
+// mark to show Turkish letters.
+pub fn held_back_text(plans: [(Outlet, Feed)]) -> Text {
+  var writer = csv.Writer.for_people(';', [:words, :words, :words, :words, :words, :words])
+  writer.write_row(["outlet", "kind", "id", "seller", "title", "reason"])
+  for (outlet, feed) in plans {
+    for held in feed.held_sets { writer.write_row(held_row(outlet, "set", held)) }
+    for held in feed.held_copies { writer.write_row(held_row(outlet, "copy", held)) }
+  }
+
+  "\u{feff}{writer.take_text()}"
+}
+
+fn held_row(outlet: Outlet, kind: Str, held: feeds.Held) -> List<Text> {
+  [
+    outlet.name,
+    kind,
+    held.label.id,
+    cell(held.label.seller),
+    cell(held.label.title),
+    held.reason.message(),
+  ]
+}
