@@ -84,9 +84,12 @@ pub fn notes(offer: Offer) -> List<Text> {
 
 // The title comes first, since the listing's own may have been shortened.
 fn facts(offer: Offer) -> List<Text> {
-  authors = (offer.details.authors else []).map(author => author.value).join(", ")
-  names = [full_title(offer), authors].filter(name => not name.is_empty())
+  names = [full_title(offer), authors(offer)].filter(name => not name.is_empty())
   names.map(name => sentence(name)) + edition_facts(offer)
+}
+
+pub fn authors(offer: Offer) -> Text {
+  (offer.details.authors else []).map(author => author.value).join(", ")
 }
 
 pub fn full_title(offer: Offer) -> Text {

@@ -4,6 +4,7 @@
 import cli
 import io
 import system
+import ./catalog
 import ./exports
 import ./feeds { Feed }
 import ./offers
@@ -43,6 +44,7 @@ fn run(options: Options) {
     text: exports.feed_text(feed, outlet.format),
   })
 
+  outputs.push(Output { path: "{folder}/catalog.html", text: catalog.page(items).text() })
   outputs.push(Output { path: "{folder}/held-back.csv", text: exports.held_back_text(plans) })
 
   for output in outputs {

@@ -23,6 +23,7 @@ expect_exit 0 "$PROGRAM" "$example/stock.json" "$example/outlets.json" --out lis
 expect_text out 'pazar: 4 listings'
 expect_text listings/feeds/pazar.csv 'IŞIK DOĞUDAN GELİR - CEMİL MERİÇ'
 expect_text listings/feeds/vitrin.json 'Eksik cilt: 2-4'
+expect_text listings/catalog.html '<h3>İnce Memed, 3/4 Cilt</h3>'
 expect_text listings/held-back.csv 'no grade as low as fair'
 
 expect_exit 2 "$PROGRAM" missing "$example/outlets.json" --out listings
