@@ -67,7 +67,7 @@ fn title_case(text: Str) -> Text {
     small = lower(word)
     if not words.is_empty() and small_words.has(small.trim_end_chars("?")) {
       words.push(small)
-    } else if is_all_capitals and not is_roman_numeral(word) {
+    } else if is_all_capitals and not is_roman_numeral(word) and not is_acronym(small) {
       words.push(capitalize(small))
     } else {
       words.push(capitalize(word))
@@ -75,6 +75,11 @@ fn title_case(text: Str) -> Text {
   }
 
   words.join(" ")
+}
+
+// A word without a vowel is read letter by letter, as the publishers YKY and TDK are.
+fn is_acronym(small: Str) -> Bool {
+  not small.chars.any(c => "aâeıiîoöuûü".chars.any(vowel => vowel == c))
 }
 
 // Only I, V and X count, since they cover sultans and centuries, and spell no Turkish word.

@@ -9,6 +9,7 @@ test "title case" {
   expect Case.title.apply("TBMM zabıtları 1950'ler") == "TBMM Zabıtları 1950'ler"
   expect Case.title.apply("ya istiklal Ya ölüm Mü?") == "Ya İstiklal ya Ölüm mü?"
   expect Case.title.apply("T.C. TARİHİ") == "T.C. Tarihi"
+  expect Case.title.apply("TDK YAYINLARI") == "TDK Yayınları"
 }
 
 table Letter      | text: Str | dots: Str {
