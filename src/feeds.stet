@@ -26,8 +26,17 @@ spec fn is_in_a_set(id: Id, sets: [Listing]) -> Bool {
   any set in sets { set.copies.has(id) }
 }
 
+spec fn is_faithful_to_one(listing: Listing, items: [Item], outlet: Outlet) -> Bool {
+  any item in items {
+    item.outcome is :ready(offer) and listings.is_faithful(listing, offer, outlet)
+  }
+}
+
 // Sets come first. A copy whose set can't be listed here gets a chance on its own.
 pub fn plan(items: Items, outlet: Outlet) -> Feed {
+  claim every set in result.sets { is_faithful_to_one(set, items.sets, outlet) }
+  claim every single in result.singles { is_faithful_to_one(single, items.copies, outlet) }
+
   // No copy is offered both alone and in a set.
   claim every single in result.singles { not is_in_a_set(single.id, result.sets) }
 
@@ -61,6 +70,7 @@ fn copies_in(sets: [Listing]) -> Set<Id> {
 }
 
 fn list_each(items: [Item], outlet: Outlet) -> (List<Listing>, List<Held>) {
+  claim every listing in result.0 { is_faithful_to_one(listing, items, outlet) }
   claim every listing in result.0 {
     any item in items { listing.id == item.label.id }
   }

@@ -58,24 +58,26 @@ pub fn Refusal.message(self) -> Text {
 }
 
 // The label is on the outlet's scale, and promises no more than any of the copies can keep.
-pub spec fn is_fairly_graded(listing: Listing, offer: Offer, outlet: Outlet) -> Bool {
+spec fn is_fairly_graded(listing: Listing, offer: Offer, outlet: Outlet) -> Bool {
   any step in outlet.grades {
     step.label == listing.grade
       and every book in offer.books { step.at_least.quality <= book.grade.quality }
   }
 }
 
-pub fn list(offer: Offer, outlet: Outlet) -> Listing {
-  claim if succeeds {
-    result.id == offer.id and result.copies == offer.books.map(book => book.id)
-  }
+// The listing is of this offer, doesn't flatter it, has a title that fits, and discloses its
+// faults.
+pub spec fn is_faithful(listing: Listing, offer: Offer, outlet: Outlet) -> Bool {
+  listing.id == offer.id
+    and listing.copies == offer.books.map(book => book.id)
+    and is_fairly_graded(listing, offer, outlet)
+    and is_within(listing.title, outlet.limits.of_title())
+    and listing.title.ends_with(title_words.warning(offer))
+    and listing.description.starts_with(descriptions.disclosure(offer))
+}
 
-  claim if succeeds { is_fairly_graded(result, offer, outlet) }
-  claim if succeeds { is_within(result.title, outlet.limits.of_title()) }
-  claim if succeeds { result.title.ends_with(title_words.warning(offer)) }
-  claim if succeeds {
-    result.description.starts_with(descriptions.disclosure(offer))
-  }
+pub fn list(offer: Offer, outlet: Outlet) -> Listing {
+  claim if succeeds { is_faithful(result, offer, outlet) }
 
   limits = outlet.limits
   known = offer.details
