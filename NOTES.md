@@ -13,3 +13,23 @@
 5. No feed offers my copy both alone and in a set.
 6. No copy vanishes: for each outlet, it's either in the feed or in the list of copies held back, with a reason.
 7. The catalog is in Turkish alphabetical order.
+
+## Other rules
+- An unknown field, a value of the wrong form or an id that's used twice stops the whole run, since a misspelled field could hide a fault. Copies and sets can't share an id.
+- A copy that's well formed but makes no sense, such as one with an unknown edition, is only held back. So is its set. Neither is in the catalog.
+- A set's copies have one seller and the same `volume_count`, and no volume twice.
+- Where a set can be listed, it's preferred to its copies. Where it can't, its copies that have prices are offered alone. The catalog does the same.
+- A volume that's sold alone is marked as missing the others.
+- Defects are disclosed, but don't lower the seller's grade.
+- A copy is held back from an outlet that has no grade low enough for it, or no category.
+- An outlet can't have two grades with the same label, or with the same `at_least`.
+- Categories match in any case, by Turkish rules.
+- An author, translator or publisher that's too long for its field is abbreviated. If it still doesn't fit, it's left out, or the copy is held back if the field is required.
+- After the faults, a description has whichever whole sentences fit: signatures, the full title, the authors, the edition's details, and then the seller's note.
+- A set's title says "İmzalı" if its author signed any volume, and the description says which.
+- Title case lowers capitals only in a text that's all capitals, and then spares Roman numerals and words without vowels.
+- Text is put in Unicode's composed form, with single spaces. A character is a code point.
+- The catalog sorts word by word, with numbers first and by value. It ignores case, apostrophes and accents that don't make a Turkish letter. Ties go by author, volume and id.
+- A feed has sets first, and then single copies, in the stock's order. It's for programs, so its cells aren't altered to stop a spreadsheet's formulas, as held-back.csv's are.
+- Each output file is replaced whole. If a run is cut short, some may still be the last run's.
+- A feed whose outlet is gone is pointed out, but not deleted.
