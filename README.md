@@ -3,7 +3,7 @@
 Writes secondhand book listings for several outlets, from one description of each copy. It fits titles to each outlet's limit, and translates condition grades without hiding a copy's faults.
 
     stet build
-    tmp/main example/stock.json example/outlets.json --out out/listings
+    tmp/main example/stock.json example/outlets.json --out tmp/listings
 
 | It writes | Which is |
 |-|-|
@@ -36,7 +36,7 @@ See [example/outlets.json](example/outlets.json). Each outlet has:
 - Optionally, `title_case` (`as_written`, `upper` or `title`) and `"takes_sets": false`.
 
 ## How a title is fitted
-A title always has its volume, and ends with a warning such as `(EKSİK SAYFA)` if pages or volumes are missing. Room that's left after the book's own title goes to the author, the author's signature, a first printing, the subtitle, the publisher and the year, in that order. Words are abbreviated before they're dropped. Only as a last resort does the book's own title lose words from its end, and then it shows `…`.
+A title always has its volume, and ends with a warning such as `(EKSİK SAYFA)` if pages or volumes are missing. Room that's left after the book's own title goes to the author, the author's signature, a first printing, the subtitle, the publisher and the year, in that order. Each of those is abbreviated before it's dropped. Only as a last resort does the book's own title lose words from its end, and then it shows `…`.
 
     Saatleri Ayarlama Enstitüsü - Ahmet Hamdi Tanpınar - İmzalı - 1. Baskı - Remzi Kitabevi - 1961
     Saatleri Ayarlama Enst. - A. H. Tanpınar - İmzalı
@@ -50,4 +50,4 @@ Proved, for every feed as it's planned:
 
 It's also proved that changing one letter's case keeps a dotted İ or i dotted, and a dotless I or ı dotless.
 
-Only tested: reading the files, inheriting details and gathering a set's copies; splitting a title into words, the case of whole titles, and which words are preferred; the wording of sentences; categories and required fields; that a copy which can be listed is listed; the catalog and its order; and writing the files. A script checks the rules again on the files written for some 16,000 random copies. A run on 325,000 copies and three outlets took 12 seconds and 1.8 GB.
+Only tested: reading the files, inheriting details, and gathering the copies and volumes that make up each offer; splitting a title into words, the case of whole titles, and which words are preferred; the wording of sentences; categories and required fields; that a copy which can be listed is listed; the catalog and its order; and writing the files. A script checks the rules again on the files written for some 16,000 random copies. A run on 325,000 copies and three outlets took 12 seconds and 1.8 GB.
