@@ -22,6 +22,7 @@ pub type Problem =
   | no_title
   | no_price
   | only_in_set(Id)
+  | volume_count_too_low(Int)
   | volumes_unstated
   | no_such_volume(Int)
   | repeated_volume(Int)
@@ -48,6 +49,7 @@ pub fn Problem.message(self) -> Text {
     :no_title => "it has no title"
     :no_price => "it has no price"
     :only_in_set(id) => "its set {id} isn't listed, and it has no price of its own"
+    :volume_count_too_low(count) => "its volume_count is below the {count} of its edition or set"
     :volumes_unstated => "the work has several volumes, and the copy doesn't say which it is"
     :no_such_volume(volume) => "volume {volume} is beyond the work's volume_count"
     :repeated_volume(volume) => "it has volume {volume} twice"
@@ -81,7 +83,7 @@ pub fn Offer.lacks_pages(self) -> Bool {
 pub fn items(stock: Stock) -> Items {
   index = Index {
     editions: Map.of(stock.editions, edition => (edition.id, edition.details.value)),
-    sets: Set.of(stock.sets.map(set => set.id)),
+    sets: Map.of(stock.sets, set => (set.id, set.details.value)),
   }
 
   members = stock.copies.group_by(book => book.set)
@@ -91,7 +93,7 @@ pub fn items(stock: Stock) -> Items {
   }
 }
 
-type Index { editions: Map<Id, Details>, sets: Set<Id> }
+type Index { editions: Map<Id, Details>, sets: Map<Id, Details> }
 
 fn Index.details_of(self, book: Book) -> Details {
   if @editions.get(book.edition) is some(edition) {
@@ -160,13 +162,16 @@ fn Index.offer_together(self, set: BookSet, books: [Book], known: Details) -> Of
 
 // Returns the copy with its volumes filled in. Only a one-volume work is assumed to be all there.
 fn Index.checked(self, book: Book) -> Book {
-  if not @editions.has(book.edition) { fail Problem.unknown_edition(book.edition) }
+  edition = @editions.get(book.edition) else fail Problem.unknown_edition(book.edition)
   if book.set is some(id) and not @sets.has(id) { fail Problem.unknown_set(id) }
   if book.defects.any(defect => defect.kind is :other and defect.detail is none) {
     fail Problem.unexplained_defect
   }
 
   volume_count = @details_of(book).volume_count else 1
+  check_not_lowered(volume_count, edition)
+  if book.set is some(id) { check_not_lowered(volume_count, @sets[id]) }
+
   if book.volumes.is_empty() {
     if volume_count > 1 { fail Problem.volumes_unstated }
     return Book { ..book, volumes: [1] }
@@ -178,6 +183,13 @@ fn Index.checked(self, book: Book) -> Book {
 
   check_no_repeats(book.volumes)
   book
+}
+
+// With a lower count, a part of the work would pass for the whole.
+fn check_not_lowered(volume_count: Positive, work: Details) {
+  if work.volume_count is some(stated) and volume_count < stated {
+    fail Problem.volume_count_too_low(stated)
+  }
 }
 
 fn check_no_repeats(numbers: [Positive]) {

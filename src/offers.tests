@@ -33,6 +33,23 @@ test "a badly described copy can't be sold" {
     == :flawed(:unexplained_defect)
 }
 
+test "a copy can't hide missing volumes behind a lower volume_count than its edition's" {
+  fields = each(`"volumes": [1, 2, 3], "volume_count": 3`, `"volume_count": 1`)
+  expect copy_outcome("saga", `"price": 1, ` + fields) == :flawed(:volume_count_too_low(4))
+}
+
+test "a volume isn't sold as a whole work when only its set says that there are more" {
+  first = book("k", "novel", `"price": 1, "set": "s", "volumes": [1]`)
+  expect items_of([first], `, "volume_count": 3`).copies[0].outcome
+    == :flawed(:volume_count_too_low(3))
+}
+
+test "a copy may repeat or raise its edition's volume_count" {
+  (count, missing) = each((4, "4"), (6, "4-6"))
+  fields = "\"price\": 1, \"volumes\": [1, 2, 3], \"volume_count\": {count}"
+  expect volumes.describe(offer_of([book("k", "saga", fields)]).missing_volumes()) == missing
+}
+
 test "a set has its worst volume's grade, and the details that its volumes share" {
   offer = offer_of([
     volume(4, `, "printing": 1`, "new"),
