@@ -3,6 +3,8 @@
 ## Open questions
 - **Should foreign words get Turkish case rules?** The spec says that dotted and dotless I survive, with no exception, and nothing tells a foreign word from a Turkish one. So an outlet that wants capitals gets "OLİVER TWİST".
 - **Can a set be a bundle of unrelated books?** For now it's the volumes of one work or numbered series, so that its missing volumes can be worked out.
+- **What makes two volumes parts of one work?** The stock has no id for a work. For now they need the same authors, and editions with the same title (a copy's own title counts only if its edition has none). So a series whose volumes have their own titles needs one edition for the series, and one whose volumes name different authors can't be a set. Two publishers' editions of one work can be mixed, though they may split it in different places.
+- **Is a copy with `"volumes": [1]` whole, if nothing gives a `volume_count`?** For now yes, since nothing says that there are more.
 - **May one outlet have a set while another has its volumes?** The spec's rule is about one feed, so yes, but only if the seller gave those volumes prices of their own.
 
 ## Rules that must always hold
@@ -17,7 +19,7 @@
 ## Other rules
 - An unknown field, a value of the wrong form or an id that's used twice stops the whole run, since a misspelled field could hide a fault. Copies and sets can't share an id.
 - A copy that's well formed but makes no sense, such as one with an unknown edition, is only held back. So is its set. Neither is in the catalog.
-- A set's copies have one seller and the same `volume_count`, and no volume twice.
+- A set's copies are of one work, and have one seller and the same `volume_count`, and no volume twice.
 - Where a set can be listed, it's preferred to its copies. Where it can't, its copies that have prices are offered alone. The catalog does the same.
 - A volume that's sold alone is marked as missing the others.
 - Defects are disclosed, but don't lower the seller's grade.

@@ -23,7 +23,7 @@ See [example/stock.json](example/stock.json). It has three lists, and every entr
   - `defects`, each with a `kind` and perhaps a `detail`. The kinds are `missing_pages`, `torn_pages`, `loose_binding`, `water_damage`, `stains`, `foxing`, `underlining`, `writing`, `library_stamp`, `cover_wear`, `missing_jacket` and `other`, which needs its detail.
   - `signatures`, each `by` the `author`, `translator` or `illustrator`, and perhaps inscribed `to` someone.
   - `note`. It's left out where there's no room, so faults belong in `defects`.
-- **`sets`** have a `price`. A set inherits the details that all its copies agree on, and may override any. Its grade is its worst copy's.
+- **`sets`** have a `price`. A set's copies are volumes of one work: they have the same authors and `volume_count`, and their editions have the same title. A set inherits the details that all its copies agree on, and may override any but `volume_count`. Its grade is its worst copy's.
 
 ## The outlets
 See [example/outlets.json](example/outlets.json). Each outlet has:

@@ -11,6 +11,9 @@ const editions = `
    "publisher": "Remzi Kitabevi", "year": 1961, "printing": 1, "category": "Edebiyat/Roman"},
   {"id": "saga", "title": "İnce Memed", "authors": ["Yaşar Kemal"], "volume_count": 4,
    "year": 2004, "category": "Edebiyat/Roman"},
+  {"id": "reprint", "title": "İnce Memed", "authors": ["Yaşar Kemal"], "volume_count": 4},
+  {"id": "island", "title": "Bir Ada Hikâyesi", "authors": ["Yaşar Kemal"], "volume_count": 4},
+  {"id": "epic", "title": "Savaş ve Barış", "authors": ["Tolstoy"], "volume_count": 4},
   {"id": "blank"}
   `
 

@@ -31,6 +31,7 @@ pub type Problem =
   | flawed_copy(Id)
   | several_sellers
   | not_one_work
+  | different_works(Id, Id)
 
 // Enough for a seller to recognize a copy or a set, even one that's badly described.
 pub data Label { id: Id, seller: Line?, title: Line? }
@@ -58,6 +59,8 @@ pub fn Problem.message(self) -> Text {
     :flawed_copy(id) => "its copy {id} is held back"
     :several_sellers => "its copies have different sellers"
     :not_one_work => "it and its copies need the same volume_count, of 2 or more"
+    :different_works(first, other) =>
+      "its copies {first} and {other} differ in their authors or in their editions' titles"
   }
 }
 
@@ -101,6 +104,13 @@ fn Index.details_of(self, book: Book) -> Details {
   } else {
     book.details.value
   }
+}
+
+// The title and authors of the work that a copy is a part of. The edition's title comes first,
+// since the copy's own may be that of one volume.
+fn Index.work_of(self, book: Book) -> (Line?, List<Line>) {
+  known = @details_of(book)
+  (@editions.get(book.edition)?.title else known.title, known.authors else [])
 }
 
 fn Index.copy_item(self, book: Book) -> Item {
@@ -152,6 +162,12 @@ fn Index.offer_together(self, set: BookSet, books: [Book], known: Details) -> Of
   volume_count = known.volume_count else fail Problem.not_one_work
   if volume_count < 2 or books.any(book => @details_of(book).volume_count != volume_count) {
     fail Problem.not_one_work
+  }
+
+  // A volume of another work would fill the place of one that's missing.
+  work = @work_of(books[0])
+  if books.first_where(book => @work_of(book) != work) is some(other) {
+    fail Problem.different_works(books[0].id, other.id)
   }
 
   check_no_repeats(checked.flat_map(book => book.volumes))

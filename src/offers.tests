@@ -83,3 +83,23 @@ test "a set that doesn't hold together can't be sold" {
   neighbors = book("k", "saga", `"set": "s", "volumes": [2]`, seller: "Moda")
   expect items_of([volume(1), neighbors]).sets[0].outcome == :flawed(:several_sellers)
 }
+
+test "volumes of different works don't make a whole set, even with a title of its own" {
+  (edition, fields) = each(
+    ("epic", ""),
+    ("island", ""),
+    ("epic", `, "title": "İnce Memed"`),
+    ("saga", `, "title": "Savaş ve Barış", "authors": ["Tolstoy"]`),
+    ("blank", `, "title": "Kimsecik", "authors": ["Yaşar Kemal"], "volume_count": 4`),
+  )
+  stranger = book("k", edition, `"set": "s", "volumes": [2, 3, 4]` + fields)
+  found = items_of([volume(1, `, "price": 5`), stranger], `, "title": "Klasikler"`)
+  expect found.sets[0].outcome == :flawed(:different_works("v1", "k"))
+  expect found.copies[0].outcome is :ready(alone)
+    and volumes.describe(alone.missing_volumes()) == "2-4"
+}
+
+test "volumes from two editions of one work make a set" {
+  offer = offer_of([volume(1), book("k", "reprint", `"set": "s", "volumes": [2, 3, 4]`)])
+  expect offer.id == "s" and offer.missing_volumes().is_empty()
+}
