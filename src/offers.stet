@@ -75,7 +75,10 @@ pub fn Offer.grade(self) -> Grade {
   worst.grade
 }
 
-pub fn Offer.volumes(self) -> List<Positive> { @books.flat_map(book => book.volumes) }
+// Only a one-volume work is assumed to be all there.
+pub fn Offer.volumes(self) -> List<Positive> {
+  if @volume_count == 1 { [1] } else { @books.flat_map(book => book.volumes) }
+}
 
 pub fn Offer.missing_volumes(self) -> List<Run> { volumes.missing(@volumes(), @volume_count) }
 
@@ -135,7 +138,7 @@ fn Index.set_item(self, set: BookSet, books: [Book]) -> Item {
 
 // A copy in a set is only for sale alone if its seller gave it a price.
 fn Index.offer_alone(self, book: Book, known: Details) -> Offer {
-  checked = @checked(book)
+  @check_copy(book)
   title = known.title else fail Problem.no_title
   price = book.price
     else fail if book.set is some(id) { Problem.only_in_set(id) } else { Problem.no_price }
@@ -144,7 +147,7 @@ fn Index.offer_alone(self, book: Book, known: Details) -> Offer {
     title,
     details: known,
     price,
-    books: [checked],
+    books: [book],
     volume_count: known.volume_count else 1,
   }
 }
@@ -152,9 +155,8 @@ fn Index.offer_alone(self, book: Book, known: Details) -> Offer {
 fn Index.offer_together(self, set: BookSet, books: [Book], known: Details) -> Offer {
   if books.is_empty() { fail Problem.empty_set }
 
-  var checked = List<Book>()
   for book in books {
-    checked.push(@checked(book) catch _ { fail Problem.flawed_copy(book.id) })
+    @check_copy(book) catch _ { fail Problem.flawed_copy(book.id) }
   }
 
   if books.any(book => book.seller != books[0].seller) { fail Problem.several_sellers }
@@ -170,14 +172,13 @@ fn Index.offer_together(self, set: BookSet, books: [Book], known: Details) -> Of
     fail Problem.different_works(books[0].id, other.id)
   }
 
-  check_no_repeats(checked.flat_map(book => book.volumes))
+  check_no_repeats(books.flat_map(book => book.volumes))
   title = known.title else fail Problem.no_title
-  checked.sort_by(book => book.volumes.min() else panic("a checked copy has a volume"))
-  Offer { id: set.id, title, details: known, price: set.price, books: checked, volume_count }
+  in_order = books.sorted_by(book => book.volumes.min() else panic("a checked copy has a volume"))
+  Offer { id: set.id, title, details: known, price: set.price, books: in_order, volume_count }
 }
 
-// Returns the copy with its volumes filled in. Only a one-volume work is assumed to be all there.
-fn Index.checked(self, book: Book) -> Book {
+fn Index.check_copy(self, book: Book) {
   edition = @editions.get(book.edition) else fail Problem.unknown_edition(book.edition)
   if book.set is some(id) and not @sets.has(id) { fail Problem.unknown_set(id) }
   if book.defects.any(defect => defect.kind is :other and defect.detail is none) {
@@ -188,17 +189,12 @@ fn Index.checked(self, book: Book) -> Book {
   check_not_lowered(volume_count, edition)
   if book.set is some(id) { check_not_lowered(volume_count, @sets[id]) }
 
-  if book.volumes.is_empty() {
-    if volume_count > 1 { fail Problem.volumes_unstated }
-    return Book { ..book, volumes: [1] }
-  }
-
+  if book.volumes.is_empty() and volume_count > 1 { fail Problem.volumes_unstated }
   if book.volumes.first_where(volume => volume > volume_count) is some(volume) {
     fail Problem.no_such_volume(volume)
   }
 
   check_no_repeats(book.volumes)
-  book
 }
 
 // With a lower count, a part of the work would pass for the whole.
