@@ -43,6 +43,9 @@ pub data Item { label: Label, outcome: Outcome }
 
 pub data Items { sets: List<Item>, copies: List<Item> }
 
+// What tells one work from another, since the stock has no id for one.
+data Work { title: Line?, authors: List<Line> }
+
 pub fn Problem.message(self) -> Text {
   match self {
     :unknown_edition(id) => "there's no edition {id}"
@@ -86,13 +89,90 @@ pub fn Offer.lacks_pages(self) -> Bool {
   @books.any(book => book.defects.any(defect => defect.kind is :missing_pages))
 }
 
+// The copy, its edition or its set says that the work has this many volumes.
+pub spec fn is_stated_count(count: Int, book: Book, stock: Stock) -> Bool {
+  states_count(book.details.value, count)
+    or (any edition in stock.editions {
+      edition.id == book.edition and states_count(edition.details.value, count)
+    })
+    or (any set in stock.sets {
+      book.set == set.id and states_count(set.details.value, count)
+    })
+}
+
+spec fn states_count(known: Details, count: Int) -> Bool {
+  known.volume_count is some(stated) and stated == count
+}
+
+// A work has the highest count of volumes that's stated for it, or else one.
+pub spec fn is_volume_count(count: Int, book: Book, stock: Stock) -> Bool {
+  (count == 1 or is_stated_count(count, book, stock)) and every other: Int {
+    if is_stated_count(other, book, stock) { other <= count }
+  }
+}
+
+spec fn is_part_of(book: Book, work: Work, stock: Stock) -> Bool {
+  any edition in stock.editions {
+    edition.id == book.edition
+      and work.title == (edition.details.value.title else book.details.value.title)
+      and work.authors == (book.details.value.authors else edition.details.value.authors else [])
+  }
+}
+
+// The offer is of just this copy, with the grade, defects and volumes that its seller gave.
+pub spec fn Offer.is_of_copy(self, book: Book, stock: Stock) -> Bool {
+  @id == book.id
+    and identical(@books, [book])
+    and book.price == @price
+    and is_volume_count(@volume_count, book, stock)
+}
+
+// The offer is of all the copies that name this set and no others, each once and as its seller gave
+// it. They're volumes of one work.
+pub spec fn Offer.is_of_set(self, set: BookSet, stock: Stock) -> Bool {
+  @id == set.id
+    and is_permutation(@books, stock.copies.filter(book => book.set == set.id))
+    and @price == set.price
+    and @is_one_work(stock)
+}
+
+pub spec fn Offer.is_one_work(self, stock: Stock) -> Bool {
+  any work: Work {
+    every book in @books {
+      is_part_of(book, work, stock) and is_volume_count(@volume_count, book, stock)
+    }
+  }
+}
+
+// Each copy and each set has one item, in the stock's order.
+pub spec fn Items.are_of(self, stock: Stock) -> Bool {
+  @copies.size == stock.copies.size
+    and @sets.size == stock.sets.size
+    and (every at, item in @copies {
+      item.label.id == stock.copies[at].id
+        and if item.outcome is :ready(offer) { offer.is_of_copy(stock.copies[at], stock) }
+    })
+    and every at, item in @sets {
+      item.label.id == stock.sets[at].id
+        and if item.outcome is :ready(offer) { offer.is_of_set(stock.sets[at], stock) }
+    }
+}
+
 pub fn items(stock: Stock) -> Items {
+  proved require stock.has_distinct_ids()
+  claim result.are_of(stock)
+
   index = Index {
     editions: Map.of(stock.editions, edition => (edition.id, edition.details.value)),
     sets: Map.of(stock.sets, set => (set.id, set.details.value)),
   }
 
+  prove index.is_of(stock)
   members = stock.copies.group_by(book => book.set)
+  prove every set in stock.sets {
+    identical(members.get(set.id) else [], stock.copies.filter(book => book.set == set.id))
+  }
+
   Items {
     sets: stock.sets.map(set => index.set_item(set, members.get(set.id) else [])),
     copies: stock.copies.map(book => index.copy_item(book)),
@@ -100,6 +180,14 @@ pub fn items(stock: Stock) -> Items {
 }
 
 type Index { editions: Map<Id, Details>, sets: Map<Id, Details> }
+
+spec fn Index.is_of(self, stock: Stock) -> Bool {
+  (every edition in stock.editions { @editions.get(edition.id) == edition.details.value })
+    and (every id, _ in @editions {
+      any edition in stock.editions { edition.id == id }
+    })
+    and every set in stock.sets { @sets.get(set.id) == set.details.value }
+}
 
 fn Index.details_of(self, book: Book) -> Details {
   if @editions.get(book.edition) is some(edition) {
@@ -109,11 +197,13 @@ fn Index.details_of(self, book: Book) -> Details {
   }
 }
 
-// The title and authors of the work that a copy is a part of. The edition's title comes first,
-// since the copy's own may be that of one volume.
-fn Index.work_of(self, book: Book) -> (Line?, List<Line>) {
+// The edition's title comes first, since the copy's own may be that of one volume.
+fn Index.work_of(self, book: Book) -> Work {
   known = @details_of(book)
-  (@editions.get(book.edition)?.title else known.title, known.authors else [])
+  Work {
+    title: @editions.get(book.edition)?.title else known.title,
+    authors: known.authors else [],
+  }
 }
 
 fn Index.copy_item(self, book: Book) -> Item {
@@ -127,6 +217,13 @@ fn Index.copy_item(self, book: Book) -> Item {
 }
 
 fn Index.set_item(self, set: BookSet, books: [Book]) -> Item {
+  claim result.label.id == set.id
+  claim if result.outcome is :ready(offer) {
+    is_permutation(offer.books, books) and offer.price == set.price and every stock: Stock {
+      if @is_of(stock) { offer.is_one_work(stock) }
+    }
+  }
+
   known = set.details.value.inherit(details.in_common(books.map(book => @details_of(book))))
   label = Label { id: set.id, seller: books.first()?.seller, title: known.title }
   offer = @offer_together(set, books, known) catch problem {
@@ -153,6 +250,14 @@ fn Index.offer_alone(self, book: Book, known: Details) -> Offer {
 }
 
 fn Index.offer_together(self, set: BookSet, books: [Book], known: Details) -> Offer {
+  claim if succeeds {
+    result.id == set.id and result.price == set.price and is_permutation(result.books, books)
+  }
+
+  claim every stock: Stock {
+    if succeeds and @is_of(stock) { result.is_one_work(stock) }
+  }
+
   if books.is_empty() { fail Problem.empty_set }
 
   for book in books {
@@ -179,6 +284,13 @@ fn Index.offer_together(self, set: BookSet, books: [Book], known: Details) -> Of
 }
 
 fn Index.check_copy(self, book: Book) {
+  claim every stock: Stock {
+    if succeeds and @is_of(stock) {
+      is_part_of(book, @work_of(book), stock)
+        and is_volume_count(@details_of(book).volume_count else 1, book, stock)
+    }
+  }
+
   edition = @editions.get(book.edition) else fail Problem.unknown_edition(book.edition)
   if book.set is some(id) and not @sets.has(id) { fail Problem.unknown_set(id) }
   if book.defects.any(defect => defect.kind is :other and defect.detail is none) {

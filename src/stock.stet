@@ -65,8 +65,16 @@ RepeatedId is Shown {
   fn text(self) -> LogLine { "the id {@id} is used twice" }
 }
 
+pub spec fn Stock.has_distinct_ids(self) -> Bool {
+  @editions.all_distinct(edition => edition.id)
+    and @copies.all_distinct(book => book.id)
+    and @sets.all_distinct(set => set.id)
+}
+
 // An unknown field is refused, since a misspelled "defects" would hide a copy's faults.
 pub fn read(source: [u8]) -> Stock {
+  claim if succeeds { result.has_distinct_ids() }
+
   stock = json.decode_strict<Stock>(source)
   check_distinct(stock.editions.map(edition => edition.id))
 
@@ -76,6 +84,8 @@ pub fn read(source: [u8]) -> Stock {
 }
 
 fn check_distinct(ids: [Id]) {
+  claim if succeeds { ids.all_distinct(id => id) }
+
   var seen = Set<Text>()
   for id in ids {
     if seen.has(id) { fail RepeatedId { id } }
