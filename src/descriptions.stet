@@ -2,12 +2,61 @@
 import ./lengths { Limit, is_within }
 import ./offers { Offer }
 import ./stock { Book, Defect }
-import ./volumes
+import ./volumes { Run }
+
+// The text starts with a sentence for the missing volumes, and one for each defect. None of the
+// code that writes a description has a part in this rule.
+pub spec fn discloses(text: [u8], offer: Offer) -> Bool {
+  any sentences: List<Text> {
+    text.starts_with(sentences.join(" ")) and tell_all(sentences, offer)
+  }
+}
+
+spec fn tell_all(sentences: [Text], offer: Offer) -> Bool {
+  (if offer.is_short_of_volumes() {
+    any text in sentences { tells_missing_volumes(text, offer) }
+  })
+    and every book in offer.books {
+      every defect in book.defects {
+        any text in sentences { tells_defect(text, offer, book, defect) }
+      }
+    }
+}
+
+spec fn tells_missing_volumes(text: [u8], offer: Offer) -> Bool {
+  any runs: List<Run> {
+    text
+        == "Eksik cilt: "
+          + volumes.spelled(runs)
+          + " (tamamı "
+          + signed_decimal(offer.volume_count)
+          + " cilt)."
+      and every volume: Int { volumes.includes(runs, volume) == offer.is_without(volume) }
+  }
+}
+
+// The sentence has the defect's kind, the volume that has it, and all of the seller's detail.
+spec fn tells_defect(text: [u8], offer: Offer, book: Book, defect: Defect) -> Bool {
+  detail: [u8] = if defect.detail is some(given) { ": " + given.value } else { "" }
+  any place: Text {
+    text.starts_with(defect.kind.label + place + detail) and points_to(place, offer, book)
+  }
+}
+
+spec fn points_to(place: [u8], offer: Offer, book: Book) -> Bool {
+  if offer.books.size == 1 { return place == "" }
+  any runs: List<Run> {
+    place == " (" + volumes.spelled(runs) + ". cilt)" and every volume: Int {
+      volumes.includes(runs, volume) == (volume >= 1 and book.volumes.has(volume))
+    }
+  }
+}
 
 // Returns none if there's no room for all of the faults.
 pub fn fit(offer: Offer, limit: Limit?) -> Text? {
   claim (result is none) == (limit is some(given) and not is_within(disclosure(offer), given))
   claim if result is some(text) { text.starts_with(disclosure(offer)) }
+  claim if result is some(text) { discloses(text, offer) }
   claim if result is some(text) and limit is some(given) { is_within(text, given) }
 
   var text = disclosure(offer)
@@ -21,14 +70,15 @@ pub fn fit(offer: Offer, limit: Limit?) -> Text? {
   text
 }
 
-pub fn disclosure(offer: Offer) -> Text { faults(offer).join(" ") }
+pub fn disclosure(offer: Offer) -> Text {
+  claim discloses(result, offer)
+
+  faults(offer).join(" ")
+}
 
 // A sentence for each fault, with whatever is missing first.
 pub fn faults(offer: Offer) -> List<Text> {
-  claim if not offer.missing_volumes().is_empty() { result.has(missing_volumes_sentence(offer)) }
-  claim every book in offer.books {
-    every defect in book.defects { result.has(defect_sentence(offer, book, defect)) }
-  }
+  claim tell_all(result, offer)
 
   var sentences = List<Text>()
   if not offer.missing_volumes().is_empty() { sentences.push(missing_volumes_sentence(offer)) }
@@ -41,7 +91,7 @@ fn defect_sentences(offer: Offer, of_missing_pages: Bool) -> List<Text> {
   claim every book in offer.books {
     every defect in book.defects {
       if (defect.kind is :missing_pages) == of_missing_pages {
-        result.has(defect_sentence(offer, book, defect))
+        any text in result { tells_defect(text, offer, book, defect) }
       }
     }
   }
@@ -59,11 +109,13 @@ fn defect_sentences(offer: Offer, of_missing_pages: Bool) -> List<Text> {
 }
 
 fn missing_volumes_sentence(offer: Offer) -> Text {
+  claim tells_missing_volumes(result, offer)
+
   "Eksik cilt: {volumes.describe(offer.missing_volumes())} (tamamı {offer.volume_count} cilt)."
 }
 
 fn defect_sentence(offer: Offer, book: Book, defect: Defect) -> Text {
-  claim result.starts_with(defect.kind.label)
+  claim tells_defect(result, offer, book, defect)
 
   detail = if defect.detail is some(given) { ": {given}" } else { "" }
   sentence("{defect.kind.label}{which_volume(offer, book)}{detail}")
@@ -117,6 +169,8 @@ pub fn edition_facts(offer: Offer) -> List<Text> {
 
 // In a set, a buyer needs to know which volume a sentence is about.
 fn which_volume(offer: Offer, book: Book) -> Text {
+  claim points_to(result, offer, book)
+
   if offer.books.size == 1 {
     ""
   } else {
@@ -125,5 +179,7 @@ fn which_volume(offer: Offer, book: Book) -> Text {
 }
 
 fn sentence(text: Str) -> Text {
+  claim result.starts_with(text)
+
   if [".", "!", "?", "…"].any(mark => text.ends_with(mark)) { text } else { "{text}." }
 }

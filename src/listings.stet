@@ -72,8 +72,8 @@ pub spec fn is_faithful(listing: Listing, offer: Offer, outlet: Outlet) -> Bool 
     and listing.copies == offer.books.map(book => book.id)
     and is_fairly_graded(listing, offer, outlet)
     and is_within(listing.title, outlet.limits.of_title())
-    and listing.title.ends_with(title_words.warning(offer))
-    and listing.description.starts_with(descriptions.disclosure(offer))
+    and listing.title.ends_with(title_words.due_warning(offer))
+    and descriptions.discloses(listing.description, offer)
 }
 
 pub fn list(offer: Offer, outlet: Outlet) -> Listing {

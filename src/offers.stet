@@ -80,12 +80,43 @@ pub fn Offer.grade(self) -> Grade {
 
 // Only a one-volume work is assumed to be all there.
 pub fn Offer.volumes(self) -> List<Positive> {
+  claim every volume in 1..=@volume_count { result.has(volume) == not @is_without(volume) }
+
   if @volume_count == 1 { [1] } else { @books.flat_map(book => book.volumes) }
 }
 
-pub fn Offer.missing_volumes(self) -> List<Run> { volumes.missing(@volumes(), @volume_count) }
+// The work has several volumes, and none of the offer's copies is this one.
+pub spec fn Offer.is_without(self, volume: Int) -> Bool {
+  @volume_count > 1
+    and 1 <= volume <= @volume_count
+    and every book in @books { not book.volumes.has(volume) }
+}
+
+pub spec fn Offer.is_short_of_volumes(self) -> Bool {
+  any volume: Int { @is_without(volume) }
+}
+
+pub spec fn Offer.is_short_of_pages(self) -> Bool {
+  any book in @books {
+    any defect in book.defects { defect.kind is :missing_pages }
+  }
+}
+
+pub fn Offer.missing_volumes(self) -> List<Run> {
+  claim every volume: Int { volumes.includes(result, volume) == @is_without(volume) }
+  claim result.is_empty() == not @is_short_of_volumes()
+
+  gaps = volumes.missing(@volumes(), @volume_count)
+  prove if gaps.size > 0 {
+    volumes.includes(gaps, gaps[0].first) and @is_without(gaps[0].first)
+  }
+
+  gaps
+}
 
 pub fn Offer.lacks_pages(self) -> Bool {
+  claim result == @is_short_of_pages()
+
   @books.any(book => book.defects.any(defect => defect.kind is :missing_pages))
 }
 

@@ -5,7 +5,7 @@ import ./titles { Draft, Part, Word }
 import ./turkish { Case }
 
 pub fn draft(offer: Offer, case: Case) -> Draft {
-  claim result.warning == warning(offer)
+  claim result.warning == due_warning(offer)
 
   known = offer.details
   var rest = List<Word>()
@@ -36,14 +36,19 @@ pub fn draft(offer: Offer, case: Case) -> Draft {
   Draft { name: words(:name, case.apply(offer.title.value)), rest, warning: warning(offer) }
 }
 
-// This is in capitals at every outlet, so that it stands out.
-pub fn warning(offer: Offer) -> Text {
-  claim result.contains("EKSİK SAYFA") == any book in offer.books {
-    any defect in book.defects { defect.kind is :missing_pages }
+pub spec fn due_warning(offer: Offer) -> [u8] {
+  if offer.is_short_of_pages() {
+    if offer.is_short_of_volumes() { " (EKSİK SAYFA VE CİLT)" } else { " (EKSİK SAYFA)" }
+  } else {
+    if offer.is_short_of_volumes() { " (EKSİK CİLT)" } else { "" }
   }
+}
 
-  claim (result.contains("EKSİK") and result.contains("CİLT"))
-    == not offer.missing_volumes().is_empty()
+// This is in capitals at every outlet, so that it stands out.
+fn warning(offer: Offer) -> Text {
+  claim result == due_warning(offer)
+  claim result.contains("EKSİK SAYFA") == offer.is_short_of_pages()
+  claim (result.contains("EKSİK") and result.contains("CİLT")) == offer.is_short_of_volumes()
 
   match (offer.lacks_pages(), not offer.missing_volumes().is_empty()) {
     (true, true) => " (EKSİK SAYFA VE CİLT)"

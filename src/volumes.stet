@@ -2,9 +2,9 @@
 import ./details { Positive }
 
 // The volumes from `first` to `last`. Runs keep "1-2, 4-36" short, however many volumes there are.
-pub data Run { first: Int, last: Int }
+pub data Run { first: Int, last: Int } where first <= last
 
-spec fn includes(runs: [Run], volume: Int) -> Bool {
+pub spec fn includes(runs: [Run], volume: Int) -> Bool {
   any run in runs { run.first <= volume <= run.last }
 }
 
@@ -32,8 +32,16 @@ pub fn missing(present: [Positive], count: Positive) -> List<Run> {
 }
 
 pub fn runs_of(volumes: [Positive]) -> List<Run> {
+  claim every volume: Int {
+    includes(result, volume) == (volume >= 1 and volumes.has(volume))
+  }
+
+  ascending = volumes.sorted()
   var runs = List<Run>()
-  for volume in volumes.sorted() {
+  for at, volume in ascending {
+    invariant if runs.last() is some(run) { at > 0 and run.last == ascending[at - 1] }
+    invariant every v: Int { includes(runs, v) == (v >= 1 and ascending[..at].has(v)) }
+
     if edit runs.last() is some(run) and volume - 1 <= run.last {
       run.last = volume
     } else {
@@ -44,8 +52,16 @@ pub fn runs_of(volumes: [Positive]) -> List<Run> {
   runs
 }
 
-// Writes runs as "1-2, 4".
+// Runs as a buyer reads them, such as "1-2, 4".
+pub spec fn spelled(runs: [Run]) -> [u8] { runs.map(run => spelled_run(run)).join(", ") }
+
+spec fn spelled_run(run: Run) -> [u8] {
+  signed_decimal(run.first) + if run.last > run.first { "-" + signed_decimal(run.last) } else { "" }
+}
+
 pub fn describe(runs: [Run]) -> Text {
+  claim result == spelled(runs)
+
   runs
     .map(run => if run.first == run.last { "{run.first}" } else { "{run.first}-{run.last}" })
     .join(", ")
