@@ -11,7 +11,44 @@ spec fn keeps_dot(was: Char, now: Char) -> Bool {
   (not is_dotted_i(was) or is_dotted_i(now)) and (not is_dotless_i(was) or is_dotless_i(now))
 }
 
+// Proofs about a text's characters go by their code points.
+spec fn capital_of(code: Int) -> Int {
+  if char_of(code) is some(c) { Int(upper_char(c)) } else { code }
+}
+
+spec fn small_of(code: Int) -> Int {
+  if char_of(code) is some(c) { Int(lower_char(c)) } else { code }
+}
+
+spec fn char_of(code: Int) -> Char? {
+  if 0 <= code <= 0x10_ffff { Char.of(u32(code)) } else { none }
+}
+
+// The texts have the same letters in the same places, and differ at most in case.
+pub spec fn is_recased(was: [u8], now: [u8]) -> Bool {
+  before = utf8_chars(was)
+  after = utf8_chars(now)
+  is_utf8(was)
+    and is_utf8(now)
+    and after.size == before.size
+    and every at, code in before { is_same_letter(code, after[at]) }
+}
+
+spec fn is_same_letter(was: Int, now: Int) -> Bool {
+  now == was or now == capital_of(was) or now == small_of(was) or now == capital_of(small_of(was))
+}
+
+pub proof fn every_dot_survives(was: [u8], now: [u8]) {
+  require is_recased(was, now)
+  claim every at, code in utf8_chars(was) {
+    if char_of(code) is some(c) {
+      char_of(utf8_chars(now)[at]) is some(changed) and keeps_dot(c, changed)
+    }
+  }
+}
+
 pub fn upper_char(c: Char) -> Char {
+  claim is_dotted_i(c) or is_dotless_i(c) or result == unicode.upper_char(c)
   claim keeps_dot(c, result)
   claim if is_dotted_i(c) or is_dotless_i(c) { result is 'İ' | 'I' }
 
@@ -23,6 +60,7 @@ pub fn upper_char(c: Char) -> Char {
 }
 
 pub fn lower_char(c: Char) -> Char {
+  claim is_dotted_i(c) or is_dotless_i(c) or result == unicode.lower_char(c)
   claim keeps_dot(c, result)
   claim if is_dotted_i(c) or is_dotless_i(c) { result is 'i' | 'ı' }
 
@@ -34,18 +72,38 @@ pub fn lower_char(c: Char) -> Char {
 }
 
 pub fn upper(text: Str) -> Text {
+  claim utf8_chars(result) == utf8_chars(text).map(capital_of)
+
   var changed = ""
-  for c in text.chars { changed.push_char(upper_char(c)) }
+  for c in text.chars {
+    invariant utf8_chars(changed) + utf8_chars(_rest).map(capital_of)
+      == utf8_chars(text).map(capital_of)
+
+    proof utf8_push(changed, Int(upper_char(c)))
+    changed.push_char(upper_char(c))
+  }
+
   changed
 }
 
 pub fn lower(text: Str) -> Text {
+  claim utf8_chars(result) == utf8_chars(text).map(small_of)
+
   var changed = ""
-  for c in text.chars { changed.push_char(lower_char(c)) }
+  for c in text.chars {
+    invariant utf8_chars(changed) + utf8_chars(_rest).map(small_of)
+      == utf8_chars(text).map(small_of)
+
+    proof utf8_push(changed, Int(lower_char(c)))
+    changed.push_char(lower_char(c))
+  }
+
   changed
 }
 
 pub fn Case.apply(self, text: Str) -> Text {
+  claim is_recased(text, result)
+
   match self {
     :as_written => text
     :upper => upper(text)
@@ -61,10 +119,18 @@ const small_words: List<Text> = [
 // Capitals are only lowered if the whole text is in them. Elsewhere they're deliberate, as in "TBMM
 // Zabıtları".
 fn title_case(text: Str) -> Text {
+  claim is_recased(text, result)
+
+  spec parts = text.parts(' ')
   is_all_capitals = not text.chars.any(c => unicode.is_lower(c))
   var words = List<Text>()
   for word in text.split(' ') {
+    invariant words.size <= parts.size and parts[words.size..] == _rest.remaining()
+    invariant every at, done in words { is_recased(parts[at], done) }
+
     small = lower(word)
+    prove word == parts[words.size]
+    prove is_recased(word, small)
     if not words.is_empty() and small_words.has(small.trim_end_chars("?")) {
       words.push(small)
     } else if is_all_capitals and not is_roman_numeral(word) and not is_acronym(small) {
@@ -74,7 +140,31 @@ fn title_case(text: Str) -> Text {
     }
   }
 
+  proof parts_rejoin(text, parts, " ")
+  proof joins_are_recased(parts, words)
   words.join(" ")
+}
+
+proof fn joins_are_recased(was: [[u8]], now: [[u8]]) {
+  require was.size == now.size, every at, word in now { is_recased(was[at], word) }
+  claim is_recased(was.join(" "), now.join(" "))
+
+  last = was.size - 1
+  if last > 0 {
+    joins_are_recased(was[..last], now[..last])
+    sums_are_recased(was[..last].join(" "), now[..last].join(" "), " ", " ")
+    sums_are_recased(was[..last].join(" ") + " ", now[..last].join(" ") + " ", was[last], now[last])
+  }
+}
+
+proof fn sums_are_recased(was: [u8], now: [u8], was_next: [u8], now_next: [u8]) {
+  require is_recased(was, now), is_recased(was_next, now_next)
+  claim is_recased(was + was_next, now + now_next)
+
+  utf8_join(was, was_next)
+  utf8_join(now, now_next)
+  utf8_chars_join(was, was_next)
+  utf8_chars_join(now, now_next)
 }
 
 // A word without a vowel is read letter by letter, as the publishers YKY and TDK are.
@@ -89,8 +179,21 @@ fn is_roman_numeral(word: Str) -> Bool {
 
 // A suffix after an apostrophe or a number stays small, as in "İzmir'in" and "1950'ler".
 fn capitalize(word: Str) -> Text {
+  claim utf8_chars(result).size == utf8_chars(word).size
+  claim every at, code in utf8_chars(result) {
+    code == utf8_chars(word)[at] or code == capital_of(utf8_chars(word)[at])
+  }
+
   var changed = "", is_at_start = true
   for c in word.chars {
+    invariant utf8_chars(word).size == utf8_chars(changed).size + utf8_chars(_rest).size
+    invariant utf8_chars(word)[utf8_chars(changed).size..] == utf8_chars(_rest)
+    invariant every at, code in utf8_chars(changed) {
+      code == utf8_chars(word)[at] or code == capital_of(utf8_chars(word)[at])
+    }
+
+    proof utf8_push(changed, Int(upper_char(c)))
+    proof utf8_push(changed, Int(c))
     changed.push_char(if is_at_start { upper_char(c) } else { c })
     if unicode.is_letter(c) or c.is_digit() { is_at_start = false }
     if c == '.' { is_at_start = true }
