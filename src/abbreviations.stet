@@ -27,9 +27,42 @@ const short_forms: Map<Text, Text> = Map.of_pairs([
   ("yüzyıl", "Yy."),
 ])
 
+// Each short form has its word's first letter, some of the others in order, and a period. Letters
+// are compared by Turkish rules, so "Imp." won't do for "imparatorluğu".
+const are_all_contractions = short_forms.all((word, short) => is_contraction(short, word))
+
+claim are_all_contractions
+
+fn is_contraction(short: Str, word: Str) -> Bool {
+  letters = turkish.lower(short.strip_suffix(".") else return false).char_list()
+  whole = word.char_list()
+  var matched = 0
+  for letter in whole {
+    if letters.get(matched) == letter { matched += 1 }
+  }
+
+  matched == letters.size and letters.first() == whole.first()
+}
+
+// The text is the word, or else its entry in `short_forms` and any punctuation that followed it.
+pub spec fn stands_for(text: [u8], word: [u8]) -> Bool {
+  stem = word.trim_end_chars(punctuation)
+  text == word or any entry, short in short_forms {
+    turkish.is_lowered(stem, entry) and any cased: Text {
+      turkish.is_recased(short, cased) and text == cased + word[stem.size..]
+    }
+  }
+}
+
+pub spec fn is_initial_of(text: [u8], word: [u8]) -> Bool {
+  utf8_chars(word).first() is some(letter) and text == utf8_of(letter) + "."
+}
+
 // Returns the word itself if it has no abbreviation. One with a suffix, as in "Enstitüsü'nün", has
 // none.
 pub fn of_word(word: Str) -> Text {
+  claim stands_for(result, word)
+
   stem = word.trim_end_chars(punctuation)
   short = short_forms.get(turkish.lower(stem)) else return word
   cased = if stem == turkish.upper(stem) { turkish.upper(short) } else { short }
@@ -41,6 +74,12 @@ const punctuation = ascii_set(",;:)")
 // Returns each word of a person's name beside its short form, which for all but the last is its
 // initial.
 pub fn of_name(name: Str) -> List<(Text, Text)> {
+  claim every (word, short) in result {
+    name.word_list().has(word) and (short == word or is_initial_of(short, word))
+  }
+
+  claim if result.last() is some((surname, short)) { short == surname }
+
   words = name.words().list()
   var forms = List<(Text, Text)>()
   for at, word in words {
@@ -52,6 +91,8 @@ pub fn of_name(name: Str) -> List<(Text, Text)> {
 
 // Particles such as "de" and "von", numerals such as "II." and initials stay as they are.
 fn initial(word: Str) -> Text {
+  claim result == word or is_initial_of(result, word)
+
   letters = word.char_list()
   if letters.size > 2 and unicode.is_upper(letters[0]) and not word.has('.') {
     "{letters[0]}."

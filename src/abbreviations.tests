@@ -16,3 +16,13 @@ test "every abbreviation is shorter than its word, and can be found" {
     expect of_word(word) == short
   }
 }
+
+test is_contraction {
+  "Bs.", "baskı"          => true
+  "İmp.", "imparatorluğu" => true
+  "Imp.", "imparatorluğu" => false
+  "Bas", "baskı"          => false
+  "Ask.", "baskı"         => false
+  "Bks.", "baskı"         => false
+  ".", "baskı"            => false
+}

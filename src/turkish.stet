@@ -34,6 +34,10 @@ pub spec fn is_recased(was: [u8], now: [u8]) -> Bool {
     and every at, code in before { is_same_letter(code, after[at]) }
 }
 
+pub spec fn is_lowered(was: [u8], now: [u8]) -> Bool {
+  utf8_chars(now) == utf8_chars(was).map(small_of)
+}
+
 spec fn is_same_letter(was: Int, now: Int) -> Bool {
   now == was or now == capital_of(was) or now == small_of(was) or now == capital_of(small_of(was))
 }
@@ -87,7 +91,7 @@ pub fn upper(text: Str) -> Text {
 }
 
 pub fn lower(text: Str) -> Text {
-  claim utf8_chars(result) == utf8_chars(text).map(small_of)
+  claim is_lowered(text, result)
 
   var changed = ""
   for c in text.chars {
