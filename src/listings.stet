@@ -10,7 +10,6 @@ import ./offers { Offer }
 import ./outlets { Field, Outlet }
 import ./stock { Id, Price }
 import ./title_words
-import ./titles
 
 // A row of a feed. `copies` has the ids of the copies that a buyer gets.
 pub data Listing {
@@ -65,14 +64,14 @@ spec fn is_fairly_graded(listing: Listing, offer: Offer, outlet: Outlet) -> Bool
   }
 }
 
-// The listing is of this offer, doesn't flatter it, has a title that fits, and discloses its
-// faults.
+// The listing is of this offer, doesn't flatter it, has a title that fits in whole words, and
+// discloses its faults.
 pub spec fn is_faithful(listing: Listing, offer: Offer, outlet: Outlet) -> Bool {
   listing.id == offer.id
     and listing.copies == offer.books.map(book => book.id)
     and is_fairly_graded(listing, offer, outlet)
     and is_within(listing.title, outlet.limits.of_title())
-    and listing.title.ends_with(title_words.due_warning(offer))
+    and title_words.is_title_of(listing.title, offer)
     and descriptions.discloses(listing.description, offer)
 }
 
@@ -84,8 +83,8 @@ pub fn list(offer: Offer, outlet: Outlet) -> Listing {
   grade =
     grades.translate(offer.grade(), outlet.grades) else fail Refusal.below_scale(offer.grade())
   category = outlet.category_for(known.category) else fail Refusal.no_category(known.category)
-  title = titles.fit(title_words.draft(offer, outlet.title_case), limits.of_title())
-    else fail Refusal.title_too_long
+  title =
+    title_words.fit(offer, outlet.title_case, limits.of_title()) else fail Refusal.title_too_long
   description =
     descriptions.fit(offer, limits.of(limits.description)) else fail Refusal.faults_too_long
 
@@ -93,7 +92,7 @@ pub fn list(offer: Offer, outlet: Outlet) -> Listing {
   listing = Listing {
     id: offer.id,
     seller: offer.seller(),
-    title: title.text(),
+    title,
     author: fit_names(known.authors else [], limits.of(limits.author)),
     translator: fit_names(translators, limits.of(limits.translator)),
     publisher: fit_publisher(known.publisher, limits.of(limits.publisher)),

@@ -1,8 +1,7 @@
 import ./helpers { book, offer_of }
-import ./lengths { Limit }
 
 fn title(copies: [Text], max: Int = 200, case: Case = :as_written) -> Text? {
-  titles.fit(draft(offer_of(copies), case), Limit { max, unit: :characters })?.text()
+  fit(offer_of(copies), case, Limit { max, unit: :characters })
 }
 
 fn volume(number: Int, fields: Str = "") -> Text {
