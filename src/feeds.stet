@@ -1,8 +1,10 @@
 // Decides what goes in an outlet's feed, and what's held back from it.
+part proofs/feeds
+
 import ./listings { Listing, Refusal }
-import ./offers { Item, Items, Label, Problem }
+import ./offers { Item, Items, Label, Offer, Problem }
 import ./outlets { Outlet }
-import ./stock { Id }
+import ./stock { Book, Id, Stock }
 
 pub type Reason = flawed(Problem) | refused(Refusal) | sets_not_taken
 pub data Held { label: Label, reason: Reason }
@@ -32,8 +34,51 @@ spec fn is_faithful_to_one(listing: Listing, items: [Item], outlet: Outlet) -> B
   }
 }
 
+// How many times a copy is offered, alone or in a set, or is held back.
+spec fn Feed.places_of_copy(self, id: Id) -> Int {
+  times_offered(id, @sets) + times_offered(id, @singles) + times_held(id, @held_copies)
+}
+
+spec fn Feed.places_of_set(self, id: Id) -> Int {
+  times_listed(id, @sets) + times_held(id, @held_sets)
+}
+
+spec fn times_offered(id: Id, rows: [Listing]) -> Int { rows.sum(row => row.copies.count_of(id)) }
+spec fn times_listed(id: Id, rows: [Listing]) -> Int { rows.count(row => row.id == id) }
+spec fn times_held(id: Id, rows: [Held]) -> Int { rows.count(row => row.label.id == id) }
+
+// The rules of a feed, from the stock on.
+pub spec fn Feed.is_true_to(self, stock: Stock, outlet: Outlet) -> Bool {
+  (every book in stock.copies { @places_of_copy(book.id) == 1 })
+    and (every set in stock.sets { @places_of_set(set.id) == 1 })
+    and (every listing in @singles { is_of_a_copy(listing, stock, outlet) })
+    and every listing in @sets { is_of_a_set(listing, stock, outlet) }
+}
+
+spec fn is_of_a_copy(listing: Listing, stock: Stock, outlet: Outlet) -> Bool {
+  any book in stock.copies {
+    any offer: Offer {
+      offer.is_of_copy(book, stock) and listings.is_faithful(listing, offer, outlet)
+    }
+  }
+}
+
+spec fn is_of_a_set(listing: Listing, stock: Stock, outlet: Outlet) -> Bool {
+  any set in stock.sets {
+    any offer: Offer {
+      offer.is_of_set(set, stock) and listings.is_faithful(listing, offer, outlet)
+    }
+  }
+}
+
 // Sets come first. A copy whose set can't be listed here gets a chance on its own.
 pub fn plan(items: Items, outlet: Outlet) -> Feed {
+  claim every stock: Stock {
+    if stock.has_distinct_ids() and items.are_of(stock) { result.is_true_to(stock, outlet) }
+  } by {
+    plan_is_true(result, items, stock, outlet)
+  }
+
   claim every set in result.sets { is_faithful_to_one(set, items.sets, outlet) }
   claim every single in result.singles { is_faithful_to_one(single, items.copies, outlet) }
 
@@ -55,9 +100,18 @@ pub fn plan(items: Items, outlet: Outlet) -> Feed {
     ([], items.sets.map(item => Held { label: item.label, reason: :sets_not_taken }))
   }
 
+  prove every id: Id {
+    times_listed(id, sets) + times_held(id, held_sets) == times_given(id, items.sets)
+  }
+
   in_sets = copies_in(sets)
   (singles, held_copies) =
     list_each(items.copies.filter(item => not in_sets.has(item.label.id)), outlet)
+  prove every id: Id {
+    times_listed(id, singles) + times_held(id, held_copies)
+      == if is_in_a_set(id, sets) { 0 } else { times_given(id, items.copies) }
+  }
+
   Feed { sets, singles, held_sets, held_copies }
 }
 
@@ -70,6 +124,10 @@ fn copies_in(sets: [Listing]) -> Set<Id> {
 }
 
 fn list_each(items: [Item], outlet: Outlet) -> (List<Listing>, List<Held>) {
+  claim every id: Id {
+    times_listed(id, result.0) + times_held(id, result.1) == times_given(id, items)
+  }
+
   claim every listing in result.0 { is_faithful_to_one(listing, items, outlet) }
   claim every listing in result.0 {
     any item in items { listing.id == item.label.id }
@@ -85,7 +143,11 @@ fn list_each(items: [Item], outlet: Outlet) -> (List<Listing>, List<Held>) {
   }
 
   var listed = List<Listing>(), held_back = List<Held>()
-  for item in items {
+  for at, item in items {
+    invariant every id: Id {
+      times_listed(id, listed) + times_held(id, held_back) == times_given(id, items[..at])
+    }
+
     match item.outcome {
       :flawed(problem) => held_back.push(Held { label: item.label, reason: :flawed(problem) })
       :ready(offer) => listed.push(listings.list(offer, outlet) catch refusal {

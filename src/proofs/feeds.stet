@@ -1,0 +1,89 @@
+// Why a feed that gives each item one place gives each of the stock's copies and sets one place.
+part of feeds
+
+spec fn times_given(id: Id, items: [Item]) -> Int { items.count(item => item.label.id == id) }
+
+proof fn plan_is_true(feed: Feed, items: Items, stock: Stock, outlet: Outlet) {
+  require stock.has_distinct_ids(), items.are_of(stock)
+  require every set in feed.sets { is_faithful_to_one(set, items.sets, outlet) }
+  require every single in feed.singles { is_faithful_to_one(single, items.copies, outlet) }
+  require every id: Id { feed.places_of_set(id) == times_given(id, items.sets) }
+  require every id: Id {
+    times_listed(id, feed.singles) + times_held(id, feed.held_copies)
+      == if is_in_a_set(id, feed.sets) { 0 } else { times_given(id, items.copies) }
+  }
+
+  claim feed.is_true_to(stock, outlet)
+
+  prove every listing in feed.singles { is_of_a_copy(listing, stock, outlet) }
+  prove every listing in feed.sets { is_of_a_set(listing, stock, outlet) }
+  prove items.sets.all_distinct(item => item.label.id)
+  prove items.copies.all_distinct(item => item.label.id)
+  prove every at, set in stock.sets { feed.places_of_set(set.id) == 1 } by {
+    prove items.sets[at].label.id == set.id
+    given_once(set.id, items.sets)
+  }
+
+  prove every id: Id { times_listed(id, feed.sets) <= 1 } by {
+    given_once(id, items.sets)
+    prove feed.places_of_set(id) <= 1
+  }
+
+  prove every at, book in stock.copies { feed.places_of_copy(book.id) == 1 } by {
+    prove items.copies[at].label.id == book.id
+    given_once(book.id, items.copies)
+    singles_offer_themselves(book.id, feed.singles)
+    sets_offer_once(book, feed.sets, stock, outlet)
+  }
+}
+
+proof fn given_once(id: Id, items: [Item]) {
+  require items.all_distinct(item => item.label.id)
+  claim times_given(id, items) == Int(any item in items { item.label.id == id })
+}
+
+proof fn singles_offer_themselves(id: Id, singles: [Listing]) {
+  require every single in singles { single.copies == [single.id] }
+  claim times_offered(id, singles) == times_listed(id, singles)
+}
+
+proof fn sets_offer_once(book: Book, sets: [Listing], stock: Stock, outlet: Outlet) {
+  require stock.has_distinct_ids(), stock.copies.has(book)
+  require every listing in sets { is_of_a_set(listing, stock, outlet) }
+  require every id: Id { times_listed(id, sets) <= 1 }
+  claim times_offered(book.id, sets) == Int(is_in_a_set(book.id, sets))
+
+  prove every listing in sets {
+    listing.copies.count_of(book.id) == Int(book.set == listing.id)
+      and listing.copies.has(book.id) == (book.set == listing.id)
+  } by {
+    only_its_set_has_it(book, listing, stock, outlet)
+    count_of_positive(listing.copies, book.id)
+  }
+
+  if book.set is some(id) { prove times_offered(book.id, sets) == times_listed(id, sets) }
+}
+
+proof fn only_its_set_has_it(book: Book, listing: Listing, stock: Stock, outlet: Outlet) {
+  require stock.has_distinct_ids(), stock.copies.has(book), is_of_a_set(listing, stock, outlet)
+  claim listing.copies.count_of(book.id) == Int(book.set == listing.id)
+
+  members = stock.copies.filter(member => member.set == listing.id)
+  prove every offer: Offer {
+    if is_permutation(offer.books, members)
+        and listing.copies == offer.books.map(member => member.id) {
+      is_permutation(listing.copies, members.map(member => member.id))
+    }
+  } by {
+    permutation_map(offer.books, members, member => member.id)
+  }
+
+  permutation_count_of(listing.copies, members.map(member => member.id), book.id)
+  members_have_it_once(book.id, listing.id, stock.copies)
+}
+
+proof fn members_have_it_once(id: Id, set: Id, books: [Book]) {
+  require books.all_distinct(book => book.id)
+  claim books.filter(book => book.set == set).map(book => book.id).count_of(id)
+    == Int(any book in books { book.id == id and book.set == set })
+}
