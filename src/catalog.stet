@@ -3,7 +3,7 @@ import markup
 import ./alphabet
 import ./descriptions
 import ./offers { Item, Items, Offer }
-import ./stock { Price }
+import ./stock { Id, Price }
 import ./title_words
 
 const style: Html = embed "catalog_style.html"
@@ -29,19 +29,64 @@ pub fn page(items: Items) -> Html {
     """
 }
 
+spec fn ready_offers(items: [Item]) -> [Offer] {
+  items.flat_map(item => if item.outcome is :ready(offer) { [offer] } else { [] })
+}
+
+spec fn is_sold_in_a_set(id: Id, sets: [Item]) -> Bool {
+  any set in sets {
+    set.outcome is :ready(offer) and any book in offer.books { book.id == id }
+  }
+}
+
+spec fn is_alphabetical(listed: [Offer]) -> Bool {
+  every at in 1..listed.size {
+    alphabet.sort_key(listed[at - 1].title.value) <= alphabet.sort_key(listed[at].title.value)
+  }
+}
+
 // As in a feed, a copy is only on its own if its set isn't for sale.
 fn entries(items: Items) -> List<Offer> {
+  claim is_alphabetical(result)
+
+  // Each thing for sale is there once, and nothing else is.
+  claim is_permutation(
+    result,
+    ready_offers(items.sets)
+      + ready_offers(items.copies).filter(single => not is_sold_in_a_set(single.id, items.sets)),
+  )
+
   sets = for_sale(items.sets)
   in_sets = Set.of(sets.flat_map(set => set.books.map(book => book.id)))
   singles = for_sale(items.copies).filter(single => not in_sets.has(single.id))
+  prove every id: Id { in_sets.has(id) == is_sold_in_a_set(id, items.sets) }
+  prove identical(
+    singles,
+    ready_offers(items.copies).filter(single => not is_sold_in_a_set(single.id, items.sets)),
+  )
+  in_order(sets + singles)
+}
+
+fn in_order(listed: [Offer]) -> List<Offer> {
+  claim is_alphabetical(result)
+  claim is_permutation(result, listed)
 
   // A key is costly, so each is worked out once.
-  var keyed = (sets + singles).map(offer => (place(offer), offer))
+  var keyed = listed.map(offer => (place(offer), offer))
+  spec unsorted = keyed
+  prove identical(unsorted.map(pair => pair.1), listed)
+  prove every pair in keyed { pair.0.0 == alphabet.sort_key(pair.1.title.value) }
+  prove is_strict_weak_order(keyed, (a, b) => a.0 < b.0)
   keyed.sort_with((a, b) => a.0 < b.0)
+  prove every pair in keyed { pair.0.0 == alphabet.sort_key(pair.1.title.value) }
+  prove every at in 1..keyed.size { keyed[at - 1].0.0 <= keyed[at].0.0 }
+  proof permutation_map(keyed, unsorted, pair => pair.1)
   keyed.map(pair => pair.1)
 }
 
 fn for_sale(items: [Item]) -> List<Offer> {
+  claim identical(result, ready_offers(items))
+
   items.filter_map(item => if item.outcome is :ready(offer) { offer } else { none })
 }
 

@@ -44,3 +44,57 @@ test "an entry has the faults, the grade and the price, and a seller's markup is
   expect text.contains("<span>Orta · Ada · k</span> <b>18.500,05 TL</b>")
   expect text.contains("Satıcı notu: &lt;script&gt;.")
 }
+
+// Pieces of a title, each beside what it's filed as. A space stands for any break between words.
+table Piece       | typed: Str | filed: Str {
+  a               | "a"        | "a"
+  circumflex      | "Â"        | "a"
+  c               | "C"        | "c"
+  cedilla         | "ç"        | "ç"
+  acute           | "é"        | "e"
+  capital_dotless | "I"        | "ı"
+  small_dotless   | "ı"        | "ı"
+  capital_dotted  | "İ"        | "i"
+  small_dotted    | "i"        | "i"
+  umlaut          | "Ö"        | "ö"
+  w               | "W"        | "w"
+  z               | "z"        | "z"
+  cyrillic        | "Ж"        | "ж"
+  zero            | "0"        | "0"
+  nine            | "9"        | "9"
+  ten             | "10"       | "10"
+  space           | " "        | " "
+  hyphen          | "-"        | " "
+  apostrophe      | "’"        | ""
+}
+
+// Every number in so short a title fits in an Int.
+type Pieces = List<Piece> where it.size <= 6
+
+// A title's words and numbers, in a form that sorts as NOTES.md says.
+fn filing(title: Pieces) -> List<(Bool, List<Int>)> {
+  order = "abcçdefgğhıijklmnoöpqrsştuüvwxyzж".char_list()
+  var filed = List<(Bool, List<Int>)>()
+  for word in title.map(piece => piece.filed).join("").words() {
+    for run in word.char_list().chunks_by(c => c.is_digit()) {
+      filed.push(
+        if run.map(c => "{c}").join("").to_int() is some(number) {
+          (false, [number])
+        } else {
+          (true, run.map(c => Int(order.find(c) else panic("{c} is in the alphabet"))))
+        }
+      )
+    }
+  }
+
+  filed
+}
+
+test "the page has each copy once, in the order of a model" (titles: [Pieces; 6], start: Piece) {
+  // With a shared start, titles often differ only after it.
+  shelf = titles.map(title => [start] + title.first_items(5)) + titles.map(title => title)
+  ids = List.filled_by(shelf.size, at => at)
+  copies = ids.map(at => titled("{at}", "“" + shelf[at].map(piece => piece.typed).join("") + "”"))
+  expect contents(page(items_of(copies)), "span")
+    == ids.sorted_by(at => filing(shelf[at])).map(at => "İyi · Ada · {at}")
+}
