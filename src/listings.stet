@@ -69,8 +69,9 @@ spec fn is_fairly_graded(listing: Listing, offer: Offer, outlet: Outlet) -> Bool
 pub spec fn is_faithful(listing: Listing, offer: Offer, outlet: Outlet) -> Bool {
   listing.id == offer.id
     and listing.copies == offer.books.map(book => book.id)
+    and listing.price == offer.price
     and is_fairly_graded(listing, offer, outlet)
-    and is_within(listing.title, outlet.limits.of_title())
+    and is_within(listing.title, Limit { max: outlet.limits.title, unit: outlet.limits.unit })
     and title_words.is_title_of(listing.title, offer)
     and descriptions.discloses(listing.description, offer)
 }

@@ -34,6 +34,25 @@ fn load<T: Owned, E: Shown>(file: cli.File, parse: fn([u8]) -> T fails E) -> T {
 }
 
 fn run(options: Options) {
+  // Every feed that's written keeps the rules, for the stock and an outlet that were read.
+  claim before exports.feed_text(feed, _) {
+    any stock.read returned given {
+      any outlets.read returned all {
+        any outlet in all { feed.is_true_to(given, outlet) }
+      }
+    }
+  }
+
+  claim before exports.held_back_text(planned) {
+    any stock.read returned given {
+      every (outlet, feed) in planned { feed.is_true_to(given, outlet) }
+    }
+  }
+
+  claim before catalog.page(listed) {
+    any stock.read returned given { listed.are_of(given) }
+  }
+
   items = offers.items(load(options.stock, source => stock.read(source)))
   plans = load(options.outlets, source => outlets.read(source))
     .map(outlet => (outlet, feeds.plan(items, outlet)))

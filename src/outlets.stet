@@ -85,7 +85,14 @@ fn category_key(category: Str) -> Text {
   category.split('/').map(name => turkish.lower(Line.read(name)?.value else "")).join("/")
 }
 
+// Each label makes just one promise.
+pub spec fn Outlet.has_distinct_labels(self) -> Bool { @grades.all_distinct(grade => grade.label) }
+
 pub fn read(source: [u8]) -> List<Outlet> {
+  claim if succeeds {
+    every outlet in result { outlet.has_distinct_labels() }
+  }
+
   var outlets = json.decode_strict<List<Outlet>>(source), names = Set<Text>()
   if outlets.is_empty() { fail Invalid.no_outlets }
 
@@ -101,6 +108,8 @@ pub fn read(source: [u8]) -> List<Outlet> {
 
 // A label that made two promises, or a choice between two labels, could improve a grade.
 fn check_grades(outlet: Outlet) {
+  claim if succeeds { outlet.has_distinct_labels() }
+
   for at, grade in outlet.grades {
     if outlet.grades[..at].any(
       other => other.label == grade.label or other.at_least == grade.at_least
