@@ -4,9 +4,12 @@
 import collections, csv, html, json, os, random, re, subprocess, sys
 
 GRADES = ["poor", "fair", "good", "very_good", "like_new", "new"]
-ALPHABET = " abcçdefgğhıijklmnoöprsştuüvyz"
+GRADE_NAMES = ["Yıpranmış", "Orta", "İyi", "Çok İyi", "Yeni Gibi", "Yeni"]
+ALPHABET = "abcçdefgğhıijklmnoöpqrsştuüvwxyzавйно"
 WORDS = "Işık İnce Çile Ilık İlk Ödül Oyun Şiir Sır Üzüm Uzak Dağ Cam Gün Kırmızı Ansiklopedisi".split()
+WORDS += "Kâğıt Kağnı İzmir'in İzmirli Tarih-i Tarihçe Émile Walden Война “Çile” 9. 72. 1984 007".split()
 LABELS = {"A": "like_new", "B": "good", "C": "fair"}
+LONG_FORMS = {"ANS.": "ANSİKLOPEDİSİ", "C.": "CİLT", "TK.": "TAKIM"}
 rng = random.Random(1)
 
 
@@ -35,7 +38,17 @@ for number in range(int(sys.argv[1]) if len(sys.argv) > 1 else 10_000):
             book["set"] = f"s{number}"
         if rng.random() < 0.8:
             book["price"] = 100
+        # Some copies would pass for more of the work than they are.
+        if rng.random() < 0.02:
+            book["volume_count"] = volume
+        if rng.random() < 0.02:
+            book["edition"] = f"other-{book['id']}"
+            editions[book["edition"]] = {**edition, "id": book["edition"], "title": "Savaş ve Barış"}
         copies[book["id"]] = book
+
+members = collections.defaultdict(list)
+for book in copies.values():
+    members[book.get("set")].append(book)
 
 outlets = [
     {"name": name, "format": form, "title_case": case, "takes_sets": takes_sets, "default_category": "Kitap",
@@ -60,22 +73,55 @@ def read(path):
         return file.read()
 
 
+def books_of(id):
+    return [copies[id]] if id in copies else members[id]
+
+
+def is_for_sale(id):
+    works = [editions[book["edition"]] for book in books_of(id)]
+    count = works[0]["volume_count"]
+    return (all(book.get("volume_count", count) == count for book in books_of(id))
+            and all(work["title"] == works[0]["title"] for work in works)
+            and (id not in copies or "price" in copies[id]))
+
+
+def volume_label(books):
+    count = editions[books[0]["edition"]]["volume_count"]
+    if count == 1:
+        return ""
+    if len(books) == 1:
+        return f"{books[0]['volumes'][0]}. Cilt"
+    return f"{count} Cilt Takım" if len(books) == count else f"{len(books)}/{count} Cilt"
+
+
+def missing_volumes(books):
+    count = editions[books[0]["edition"]]["volume_count"]
+    return set(range(1, count + 1)) - {book["volumes"][0] for book in books}
+
+
+def defect_kinds(books):
+    return [defect["kind"] for book in books for defect in book["defects"]]
+
+
+def check_disclosure(text, books):
+    for kind, words in [("missing_pages", "Eksik sayfa"), ("foxing", "Sararma"), ("stains", "Leke")]:
+        assert text.count(words) == defect_kinds(books).count(kind), (text, books)
+
+    stated = re.match(r"Eksik cilt: ([-, 0-9]+) ", text)
+    runs = [run.split("-") for run in stated[1].split(", ")] if stated else []
+    assert {v for run in runs for v in range(int(run[0]), int(run[-1]) + 1)} == missing_volumes(books), (text, books)
+
+
 def check_listing(row, outlet):
-    books = [copies[id] for id in row["copies"]]
+    books = books_of(row["id"])
+    assert is_for_sale(row["id"]) and sorted(row["copies"]) == sorted(book["id"] for book in books), row
     edition, limits = editions[books[0]["edition"]], outlet["limits"]
     assert all(GRADES.index(LABELS[row["grade"]]) <= GRADES.index(book["grade"]) for book in books), row
 
-    kinds = [defect["kind"] for book in books for defect in book["defects"]]
-    for kind, words in [("missing_pages", "Eksik sayfa"), ("foxing", "Sararma"), ("stains", "Leke")]:
-        assert row["description"].count(words) == kinds.count(kind), row
-
-    missing = set(range(1, edition["volume_count"] + 1)) - {book["volumes"][0] for book in books}
-    stated = re.match(r"Eksik cilt: ([-, 0-9]+) ", row["description"])
-    runs = [run.split("-") for run in stated[1].split(", ")] if stated else []
-    assert {v for run in runs for v in range(int(run[0]), int(run[-1]) + 1)} == missing, row
-
+    check_disclosure(row["description"], books)
     title, _, warning = row["title"].partition(" (EKSİK ")
-    assert ("SAYFA" in warning) == ("missing_pages" in kinds) and ("CİLT" in warning) == bool(missing), row
+    assert ("SAYFA" in warning) == ("missing_pages" in defect_kinds(books)), row
+    assert ("CİLT" in warning) == bool(missing_volumes(books)), row
 
     for field in ["title", "description"]:
         assert len(row[field].encode() if limits["unit"] == "bytes" else row[field]) <= limits[field], row
@@ -84,7 +130,23 @@ def check_listing(row, outlet):
     allowed = (upper(whole) if outlet["title_case"] == "upper" else whole).split()
     assert all(word in allowed or re.fullmatch(r"\d(\.|/\d)?", word) for word in title.split()), row
 
+    spelled_out = " ".join(LONG_FORMS.get(word, word) for word in upper(title).split())
+    assert spelled_out.split()[0] == upper(edition["title"]).split()[0], row
+    assert upper(volume_label(books)) in spelled_out, row
 
+
+# The ids of the sets that can be sold, and then of the copies that can and aren't in those sets.
+def on_offer(can_be_sold):
+    sold_sets = dict.fromkeys(filter(can_be_sold, set_ids))
+    return [*sold_sets, *(id for id, book in copies.items() if book.get("set") not in sold_sets and can_be_sold(id))]
+
+
+def filing(title):
+    words = re.findall(r"\w+", lower(title).translate(str.maketrans("âé", "ae", "'")))
+    return [(0, int(word)) if word.isdigit() else (1, [ALPHABET.index(letter) for letter in word]) for word in words]
+
+
+set_ids = [one["id"] for one in sets]
 held = list(csv.DictReader(read("held-back.csv").splitlines(), delimiter=";"))
 for outlet in outlets:
     text = read(f"feeds/{outlet['name']}.{outlet['format']}")
@@ -102,6 +164,24 @@ for outlet in outlets:
     places += [row["id"] for row in held if row["outlet"] == outlet["name"] and row["kind"] == "copy"]
     assert collections.Counter(places) == collections.Counter(list(copies))
 
-titles = [html.unescape(title).split(",")[0] for title in re.findall("<h3>(.*)</h3>", read("catalog.html"))]
-keys = [[ALPHABET.index(letter) for letter in lower(title)] for title in titles]
+    # So is each set.
+    places = [row["id"] for row in rows if row["id"] not in copies]
+    places += [row["id"] for row in held if row["outlet"] == outlet["name"] and row["kind"] == "set"]
+    assert sorted(places) == sorted(set_ids)
+
+    # This outlet has room for anything, so it gets all that's for sale and has a grade on its scale.
+    if outlet["name"] == "wide":
+        assert [row["id"] for row in rows] == on_offer(
+            lambda id: is_for_sale(id) and all(book["grade"] != "poor" for book in books_of(id)))
+
+entries = re.findall(r'<h3>(.*?)</h3>.*?"faults">(.*?)</p>.*?<span>(.*?) · Ada · (.*?)</span>', read("catalog.html"), re.S)
+assert sorted(id for *_, id in entries) == sorted(on_offer(is_for_sale))
+keys = []
+for heading, faults, grade, id in entries:
+    books = books_of(id)
+    title, _, volumes = html.unescape(heading).partition(", ")
+    assert (title, volumes) == (editions[books[0]["edition"]]["title"], volume_label(books)), id
+    assert GRADE_NAMES.index(grade) == min(GRADES.index(book["grade"]) for book in books), id
+    check_disclosure(faults, books)
+    keys.append(filing(title))
 assert len(keys) > len(editions) // 2 and keys == sorted(keys)
