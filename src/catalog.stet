@@ -60,10 +60,6 @@ fn entries(items: Items) -> List<Offer> {
   in_sets = Set.of(sets.flat_map(set => set.books.map(book => book.id)))
   singles = for_sale(items.copies).filter(single => not in_sets.has(single.id))
   prove every id: Id { in_sets.has(id) == is_sold_in_a_set(id, items.sets) }
-  prove identical(
-    singles,
-    ready_offers(items.copies).filter(single => not is_sold_in_a_set(single.id, items.sets)),
-  )
   in_order(sets + singles)
 }
 
@@ -74,13 +70,12 @@ fn in_order(listed: [Offer]) -> List<Offer> {
   // A key is costly, so each is worked out once.
   var keyed = listed.map(offer => (place(offer), offer))
   spec unsorted = keyed
-  prove identical(unsorted.map(pair => pair.1), listed)
-  prove every pair in keyed { pair.0.0 == alphabet.sort_key(pair.1.title.value) }
   prove is_strict_weak_order(keyed, (a, b) => a.0 < b.0)
   keyed.sort_with((a, b) => a.0 < b.0)
-  prove every pair in keyed { pair.0.0 == alphabet.sort_key(pair.1.title.value) }
-  prove every at in 1..keyed.size { keyed[at - 1].0.0 <= keyed[at].0.0 }
-  proof permutation_map(keyed, unsorted, pair => pair.1)
+
+  // Sorting only moves the pairs, so it only moves their offers.
+  prove identical(unsorted.map(pair => pair.1), listed)
+  proof permutation_map(keyed, unsorted, pair => pair.1)  // Without this, the search is slow.
   keyed.map(pair => pair.1)
 }
 

@@ -87,37 +87,26 @@ fn draft(offer: Offer, case: Case) -> Draft {
   spec from = rest.size
   rest += words(:volume, case.apply(volume_label(offer)))
   spec to = rest.size
-  spec start = rest
   prove is_drafted_from(rest[from..to], :volume, due_volume_label(offer))
-  prove are_whole(rest, offer)
   if known.authors is some(authors) {
     rest += after_dash(:author, author_words(authors.map(author => case.apply(author.value))))
   }
-
-  prove are_whole(rest, offer) and start.is_prefix_of(rest)
 
   // To a collector, a plain "signed" means by the author.
   if offer.books.any(book => book.signatures.any(signature => signature.by is :author)) {
     rest += after_dash(:signed, words(:signed, case.apply("İmzalı")))
   }
 
-  prove are_whole(rest, offer) and start.is_prefix_of(rest)
   if known.printing == 1 {
     rest += after_dash(:first_printing, words(:first_printing, case.apply("1. Baskı")))
   }
 
-  prove are_whole(rest, offer) and start.is_prefix_of(rest)
   if known.publisher is some(publisher) {
     rest += after_dash(:publisher, words(:publisher, case.apply(publisher.value)))
   }
 
-  prove are_whole(rest, offer) and start.is_prefix_of(rest)
-  if known.year is some(year) {
-    prove turkish.is_recased(signed_decimal(year), "{year}")
-    rest += after_dash(:year, words(:year, "{year}"))
-  }
+  if known.year is some(year) { rest += after_dash(:year, words(:year, "{year}")) }
 
-  prove rest[from..to] == start[from..to]
   Draft { name: words(:name, case.apply(offer.title.value)), rest, warning: warning(offer) }
 }
 

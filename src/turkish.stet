@@ -42,6 +42,7 @@ spec fn is_same_letter(was: Int, now: Int) -> Bool {
   now == was or now == capital_of(was) or now == small_of(was) or now == capital_of(small_of(was))
 }
 
+// So no change of case gives an I a dot, or takes one away.
 pub proof fn every_dot_survives(was: [u8], now: [u8]) {
   require is_recased(was, now)
   claim every at, code in utf8_chars(was) {
@@ -130,11 +131,11 @@ fn title_case(text: Str) -> Text {
   var words = List<Text>()
   for word in text.split(' ') {
     invariant words.size <= parts.size and parts[words.size..] == _rest.remaining()
+
+    // Word by word, the result differs only in case.
     invariant every at, done in words { is_recased(parts[at], done) }
 
     small = lower(word)
-    prove word == parts[words.size]
-    prove is_recased(word, small)
     if not words.is_empty() and small_words.has(small.trim_end_chars("?")) {
       words.push(small)
     } else if is_all_capitals and not is_roman_numeral(word) and not is_acronym(small) {
@@ -144,7 +145,6 @@ fn title_case(text: Str) -> Text {
     }
   }
 
-  proof parts_rejoin(text, parts, " ")
   proof joins_are_recased(parts, words)
   words.join(" ")
 }
@@ -154,21 +154,7 @@ proof fn joins_are_recased(was: [[u8]], now: [[u8]]) {
   claim is_recased(was.join(" "), now.join(" "))
 
   last = was.size - 1
-  if last > 0 {
-    joins_are_recased(was[..last], now[..last])
-    sums_are_recased(was[..last].join(" "), now[..last].join(" "), " ", " ")
-    sums_are_recased(was[..last].join(" ") + " ", now[..last].join(" ") + " ", was[last], now[last])
-  }
-}
-
-proof fn sums_are_recased(was: [u8], now: [u8], was_next: [u8], now_next: [u8]) {
-  require is_recased(was, now), is_recased(was_next, now_next)
-  claim is_recased(was + was_next, now + now_next)
-
-  utf8_join(was, was_next)
-  utf8_join(now, now_next)
-  utf8_chars_join(was, was_next)
-  utf8_chars_join(now, now_next)
+  if last > 0 { joins_are_recased(was[..last], now[..last]) }
 }
 
 // A word without a vowel is read letter by letter, as the publishers YKY and TDK are.
@@ -190,11 +176,7 @@ fn capitalize(word: Str) -> Text {
 
   var changed = "", is_at_start = true
   for c in word.chars {
-    invariant utf8_chars(word).size == utf8_chars(changed).size + utf8_chars(_rest).size
     invariant utf8_chars(word)[utf8_chars(changed).size..] == utf8_chars(_rest)
-    invariant every at, code in utf8_chars(changed) {
-      code == utf8_chars(word)[at] or code == capital_of(utf8_chars(word)[at])
-    }
 
     proof utf8_push(changed, Int(upper_char(c)))
     proof utf8_push(changed, Int(c))

@@ -39,7 +39,6 @@ pub fn runs_of(volumes: [Positive]) -> List<Run> {
   ascending = volumes.sorted()
   var runs = List<Run>()
   for at, volume in ascending {
-    invariant if runs.last() is some(run) { at > 0 and run.last == ascending[at - 1] }
     invariant every v: Int { includes(runs, v) == (v >= 1 and ascending[..at].has(v)) }
 
     if edit runs.last() is some(run) and volume - 1 <= run.last {

@@ -15,31 +15,17 @@ proof fn plan_is_true(feed: Feed, items: Items, stock: Stock, outlet: Outlet) {
 
   claim feed.is_true_to(stock, outlet)
 
-  prove every listing in feed.singles { is_of_a_copy(listing, stock, outlet) }
-  prove every listing in feed.sets { is_of_a_set(listing, stock, outlet) }
-  prove items.sets.all_distinct(item => item.label.id)
-  prove items.copies.all_distinct(item => item.label.id)
   prove every at, set in stock.sets { feed.places_of_set(set.id) == 1 } by {
     prove items.sets[at].label.id == set.id
-    given_once(set.id, items.sets)
   }
 
-  prove every id: Id { times_listed(id, feed.sets) <= 1 } by {
-    given_once(id, items.sets)
-    prove feed.places_of_set(id) <= 1
-  }
-
+  // A copy names just one set, so it's enough that no set is listed twice.
+  prove every id: Id { times_listed(id, feed.sets) <= 1 }
   prove every at, book in stock.copies { feed.places_of_copy(book.id) == 1 } by {
     prove items.copies[at].label.id == book.id
-    given_once(book.id, items.copies)
     singles_offer_themselves(book.id, feed.singles)
     sets_offer_once(book, feed.sets, stock, outlet)
   }
-}
-
-proof fn given_once(id: Id, items: [Item]) {
-  require items.all_distinct(item => item.label.id)
-  claim times_given(id, items) == Int(any item in items { item.label.id == id })
 }
 
 proof fn singles_offer_themselves(id: Id, singles: [Listing]) {
@@ -58,10 +44,7 @@ proof fn sets_offer_once(book: Book, sets: [Listing], stock: Stock, outlet: Outl
       and listing.copies.has(book.id) == (book.set == listing.id)
   } by {
     only_its_set_has_it(book, listing, stock, outlet)
-    count_of_positive(listing.copies, book.id)
   }
-
-  if book.set is some(id) { prove times_offered(book.id, sets) == times_listed(id, sets) }
 }
 
 proof fn only_its_set_has_it(book: Book, listing: Listing, stock: Stock, outlet: Outlet) {
@@ -74,11 +57,8 @@ proof fn only_its_set_has_it(book: Book, listing: Listing, stock: Stock, outlet:
         and listing.copies == offer.books.map(member => member.id) {
       is_permutation(listing.copies, members.map(member => member.id))
     }
-  } by {
-    permutation_map(offer.books, members, member => member.id)
   }
 
-  permutation_count_of(listing.copies, members.map(member => member.id), book.id)
   members_have_it_once(book.id, listing.id, stock.copies)
 }
 

@@ -39,8 +39,5 @@ proof fn filter_keeps_run(words: [Word], from: Int, to: Int, is_kept: fn(Word) -
   claim words.filter(is_kept)
     == words[..from].filter(is_kept) + words[from..to] + words[to..].filter(is_kept)
 
-  prove words == words[..from] + words[from..to] + words[to..]
-
   filter_join(words[..from], words[from..to], is_kept)
-  filter_join(words[..from] + words[from..to], words[to..], is_kept)
 }
