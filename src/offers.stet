@@ -135,11 +135,14 @@ spec fn states_count(known: Details, count: Int) -> Bool {
   known.volume_count is some(stated) and stated == count
 }
 
-// A work has the highest count of volumes that's stated for it, or else one.
+// A work has the highest count of volumes that's stated for it, or else one. No copy has a volume
+// beyond that.
 pub spec fn is_volume_count(count: Int, book: Book, stock: Stock) -> Bool {
-  (count == 1 or is_stated_count(count, book, stock)) and every other: Int {
-    if is_stated_count(other, book, stock) { other <= count }
-  }
+  (count == 1 or is_stated_count(count, book, stock))
+    and (every volume in book.volumes { volume <= count })
+    and every other: Int {
+      if is_stated_count(other, book, stock) { other <= count }
+    }
 }
 
 spec fn is_part_of(book: Book, work: Work, stock: Stock) -> Bool {
