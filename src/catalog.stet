@@ -63,18 +63,23 @@ fn entries(items: Items) -> List<Offer> {
   in_order(sets + singles)
 }
 
-fn in_order(listed: [Offer]) -> List<Offer> {
+fn in_order(take listed: List<Offer>) -> List<Offer> {
   claim is_alphabetical(result)
-  claim is_permutation(result, listed)
+  claim is_permutation(result, old listed)
 
   // A key is costly, so each is worked out once.
-  var keyed = listed.map(offer => (place(offer), offer))
+  var keyed = List<(Place, Offer)>()
+  for offer in take listed { keyed.push((place(offer), offer)) }
+
   spec unsorted = keyed
   prove is_strict_weak_order(keyed, (a, b) => a.0 < b.0)
   keyed.sort_with((a, b) => a.0 < b.0)
 
+  // A place starts with the title's key, so the titles are in order too.
+  prove every pair in keyed { pair.0.0 == alphabet.sort_key(pair.1.title.value) }
+
   // Sorting only moves the pairs, so it only moves their offers.
-  prove identical(unsorted.map(pair => pair.1), listed)
+  prove identical(unsorted.map(pair => pair.1), old listed)
   proof permutation_map(keyed, unsorted, pair => pair.1)  // Without this, the search is slow.
   keyed.map(pair => pair.1)
 }
@@ -85,7 +90,9 @@ fn for_sale(items: [Item]) -> List<Offer> {
   items.filter_map(item => if item.outcome is :ready(offer) { offer } else { none })
 }
 
-fn place(offer: Offer) -> (List<Int>, List<Int>, List<Int>, List<Int>) {
+type Place = (List<Int>, List<Int>, List<Int>, List<Int>)
+
+fn place(offer: Offer) -> Place {
   (
     alphabet.sort_key(offer.title.value),
     alphabet.sort_key(descriptions.authors(offer)),
