@@ -10,11 +10,11 @@
 ## Rules that must always hold
 1. No outlet shows my copy in a better grade than I gave it, or my set in a better grade than its worst volume.
 2. A buyer is always told of missing pages, missing volumes and every other defect. If there's no room to say so, the copy isn't listed.
-3. A title is never longer than the outlet allows, and no word in it is cut.
+3. A title is never longer than the outlet allows, no word in it is cut, and it keeps its first word and its volume.
 4. A change of case never turns a dotted İ or i into a dotless I or ı, or the other way round.
-5. No feed offers my copy both alone and in a set.
-6. No copy vanishes: for each outlet, it's either in the feed or in the list of copies held back, with a reason.
-7. The catalog is in Turkish alphabetical order.
+5. No feed offers my copy twice, as it would if it were both alone and in a set. A set has all the copies that name it.
+6. No copy or set vanishes: for each outlet, it's either in the feed or in the list of what's held back, with a reason, and never both.
+7. The catalog is in Turkish alphabetical order, and has each thing for sale once.
 
 ## Other rules
 - An unknown field, a value of the wrong form or an id that's used twice stops the whole run, since a misspelled field could hide a fault. Copies and sets can't share an id.

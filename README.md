@@ -42,12 +42,25 @@ A title always has its volume, and ends with a warning such as `(EKSİK SAYFA)` 
     Saatleri Ayarlama Enst. - A. H. Tanpınar - İmzalı
 
 ## What's proved, and what's tested
-Proved, for every feed as it's planned:
-- A listing's grade is on the outlet's scale, and promises no more than any of its copies has.
-- A title is within its limit. Fitting it only ever keeps whole words, their abbreviations and `…`.
-- A title ends with the warning whenever pages or volumes are missing. A description starts with a sentence for the missing volumes and one for each defect. The volumes found missing are exactly those that aren't there.
-- No copy is offered both alone and in a set, and every copy is either offered or held back.
+The proofs start from the stock and the outlets as they've been read. They end at the rows that the command hands over to be written as CSV, JSON or HTML. `Feed.is_true_to`, in [src/feeds.stet](src/feeds.stet), is the place to start reading them.
 
-It's also proved that changing one letter's case keeps a dotted İ or i dotted, and a dotless I or ı dotless.
+Proved, for every feed:
+- **Nothing vanishes or is offered twice.** Each copy is in just one listing, alone or in a set, or else is held back once. Each set is listed once or held back once.
+- **A listing is of what the seller described.** It's of one copy, or of all the copies that name a set and no others, at the seller's price. The rules below are about the grades, defects and volumes that the seller gave those copies.
+- **No grade is improved.** A listing's grade is on the outlet's scale, and promises no more than any of its copies has.
+- **No missing volume is overlooked.** A work has the highest `volume_count` that the copy, its edition or its set gives, or one volume if none does. A set's copies have the same authors and their editions the same title, which is all that tells works apart.
+- **Every fault is disclosed.** A title ends with the warning whenever pages or volumes are missing. A description starts with sentences that name exactly the missing volumes, and each defect with its detail and, among several copies, its volume.
+- **A title fits its limit in whole words.** Each word is whole, or is its entry in the list of abbreviations, an author's initial or `…`. The title starts with the first word of the book's own, and gives its volumes, which it calls a "Takım" only if none is missing.
+- **A change of case keeps every letter.** A dotted İ or i stays dotted, and a dotless I or ı stays dotless.
 
-Only tested: reading the files, inheriting details, and gathering the copies and volumes that make up each offer; splitting a title into words, the case of whole titles, and which words are preferred; the wording of sentences; categories and required fields; that a copy which can be listed is listed; the catalog and its order; and writing the files. A script checks the rules again on the files written for some 16,000 random copies. A run on 325,000 copies and three outlets took 12 seconds and 1.8 GB.
+Proved, for the catalog: it has each set that's for sale once, each copy that's for sale outside those sets once, and nothing else, in the order of the titles' sort keys. That the keys follow the Turkish alphabet is only tested, against a model.
+
+Only tested:
+- reading the files and tidying their text, and writing the feeds, held-back.csv and the catalog's page, with its headings, grades and faults;
+- inheriting a listing's title, authors and other details;
+- that what can be sold is for sale, that what an outlet can take is listed, and the reason that's given otherwise;
+- that a set has one seller, and no offer has a volume twice;
+- which words and sentences are preferred when room is short, which letters get capitals, and the catalog's ties;
+- categories, required fields, and the limits of a listing's fields other than its title.
+
+A script checks the rules again on the files written for some 16,000 random copies. A run on 325,000 copies and three outlets took 7 seconds and 1.9 GB.
