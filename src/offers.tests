@@ -44,6 +44,25 @@ test "a volume isn't sold as a whole work when only its set says that there are 
     == :flawed(:volume_count_too_low(3))
 }
 
+test "a first volume isn't sold as a whole work for want of a volume_count" {
+  expect copy_outcome("novel", `"price": 1, "volumes": [1]`) is :flawed(_)
+  expect copy_outcome("novel", `"price": 1, "volumes": [1], "volume_count": 1`) is :ready(_)
+}
+
+test "a copy isn't sold alone when another in its set shows that the work is longer" {
+  (own, other) = each(
+    ("", `"volumes": [3]`),
+    ("", `"volumes": [2], "volume_count": 3`),
+    (`, "volumes": [1, 2], "volume_count": 2`, `"volumes": [3], "volume_count": 2`),
+    (`, "volumes": [1], "volume_count": 2`, `"volumes": [2], "volume_count": 3`),
+  )
+  found = items_of([
+    book("a", "novel", `"set": "s", "price": 1` + own),
+    book("b", "novel", `"set": "s", ` + other),
+  ])
+  expect found.copies[0].outcome is :flawed(_)
+}
+
 test "a copy may repeat or raise its edition's volume_count" {
   (count, missing) = each((4, "4"), (6, "4-6"))
   fields = "\"price\": 1, \"volumes\": [1, 2, 3], \"volume_count\": {count}"
