@@ -135,14 +135,25 @@ spec fn states_count(known: Details, count: Int) -> Bool {
   known.volume_count is some(stated) and stated == count
 }
 
-// A work has the highest count of volumes that's stated for it, or else one. No copy has a volume
-// beyond that.
+// A work has the highest count of volumes that's stated for it, and no copy has a volume beyond
+// that. Only a copy that names no volume can do without a stated count.
 pub spec fn is_volume_count(count: Int, book: Book, stock: Stock) -> Bool {
-  (count == 1 or is_stated_count(count, book, stock))
+  (is_stated_count(count, book, stock) or count == 1 and book.volumes.is_empty())
     and (every volume in book.volumes { volume <= count })
-    and every other: Int {
-      if is_stated_count(other, book, stock) { other <= count }
-    }
+    and has_no_count_above(count, book, stock)
+}
+
+spec fn has_no_count_above(count: Int, book: Book, stock: Stock) -> Bool {
+  every other: Int {
+    if is_stated_count(other, book, stock) { other <= count }
+  }
+}
+
+// The other copy gives the work no more volumes than the offer does. If the offer passes for the
+// whole work, the other copy has no further volume either.
+spec fn Offer.allows_for(self, other: Book, stock: Stock) -> Bool {
+  has_no_count_above(@volume_count, other, stock)
+    and (@is_short_of_volumes() or every volume in other.volumes { volume <= @volume_count })
 }
 
 spec fn is_part_of(book: Book, work: Work, stock: Stock) -> Bool {
@@ -153,12 +164,16 @@ spec fn is_part_of(book: Book, work: Work, stock: Stock) -> Bool {
   }
 }
 
-// The offer is of just this copy, with the grade, defects and volumes that its seller gave.
+// The offer is of just this copy, with the grade, defects and volumes that its seller gave. Nothing
+// else in its set shows that it lacks more.
 pub spec fn Offer.is_of_copy(self, book: Book, stock: Stock) -> Bool {
   @id == book.id
     and identical(@books, [book])
     and book.price == @price
     and is_volume_count(@volume_count, book, stock)
+    and every other in stock.copies {
+      if book.set is not none and other.set == book.set { @allows_for(other, stock) }
+    }
 }
 
 // The offer is of all the copies that name this set and no others, each once and as its seller gave
