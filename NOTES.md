@@ -4,7 +4,7 @@
 - **Should foreign words get Turkish case rules?** The spec says that dotted and dotless I survive, with no exception, and nothing tells a foreign word from a Turkish one. So an outlet that wants capitals gets "OLİVER TWİST".
 - **Can a set be a bundle of unrelated books?** For now it's the volumes of one work or numbered series, so that its missing volumes can be worked out.
 - **What makes two volumes parts of one work?** The stock has no id for a work. For now they need the same authors, and editions with the same title (a copy's own title counts only if its edition has none). So a series whose volumes have their own titles needs one edition for the series, and one whose volumes name different authors can't be a set. Two publishers' editions of one work can be mixed, though they may split it in different places.
-- **Is a copy with `"volumes": [1]` whole, if nothing gives a `volume_count`?** For now yes, since nothing says that there are more.
+- **Should a copy's `volume_count` bind the other copies of its edition?** For now only those in its set, so that one seller's slip can't hold back another's books. So if an edition has no count, a copy that names no volume is listed as whole, even beside one that says it's volume 2 of 4. The alternative is to require a count on every edition.
 - **May one outlet have a set while another has its volumes?** The spec's rule is about one feed, so yes, but only if the seller gave those volumes prices of their own.
 
 ## Rules that must always hold
@@ -22,6 +22,7 @@
 - A set's copies are of one work, and have one seller and the same `volume_count`, and no volume twice.
 - Where a set can be listed, it's preferred to its copies. Where it can't, its copies that have prices are offered alone. The catalog does the same.
 - A volume that's sold alone is marked as missing the others.
+- A copy isn't sold alone if another in its set has a higher `volume_count`. Nor is it sold as a whole work if another in its set names a further volume.
 - Defects are disclosed, but don't lower the seller's grade.
 - A copy is held back from an outlet that has no grade low enough for it, or no category.
 - An outlet can't have two grades with the same label, or with the same `at_least`.

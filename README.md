@@ -19,7 +19,7 @@ See [example/stock.json](example/stock.json). It has three lists, and every entr
 - **`editions`** have any of these details: `title`, `subtitle`, `authors` (a list), `translator`, `publisher`, `year`, `printing`, `isbn`, `language`, `binding`, `pages`, `category` (such as `Edebiyat/Roman`) and `volume_count`.
 - **`copies`** have a `seller`, an `edition` and a `grade`: `new`, `like_new`, `very_good`, `good`, `fair` or `poor`. A copy inherits its edition's details, and may override any, but it's held back if its `volume_count` is lower than its edition's or its set's. It may also have:
   - `price`, in lira. A copy in a set is only ever offered alone if it has one.
-  - `volumes`, such as `[2]`, which it needs if the work has several, and `set`.
+  - `volumes`, such as `[2]`, which it needs if the work has several, and `set`. A copy that names its volumes needs a `volume_count`, of its own or from its edition.
   - `defects`, each with a `kind` and perhaps a `detail`. The kinds are `missing_pages`, `torn_pages`, `loose_binding`, `water_damage`, `stains`, `foxing`, `underlining`, `writing`, `library_stamp`, `cover_wear`, `missing_jacket` and `other`, which needs its detail.
   - `signatures`, each `by` the `author`, `translator` or `illustrator`, and perhaps inscribed `to` someone.
   - `note`. It's left out where there's no room, so faults belong in `defects`.
@@ -48,7 +48,7 @@ Proved, for every feed:
 - **Nothing vanishes or is offered twice.** Each copy is in just one listing, alone or in a set, or else is held back once. Each set is listed once or held back once.
 - **A listing is of what the seller described.** It's of one copy, or of all the copies that name a set and no others, at the seller's price. The rules below are about the grades, defects and volumes that the seller gave those copies.
 - **No grade is improved.** A listing's grade is on the outlet's scale, and promises no more than any of its copies has.
-- **No missing volume is overlooked.** A work has the highest `volume_count` that the copy, its edition or its set gives, or one volume if none does. A set's copies have the same authors and their editions the same title, which is all that tells works apart.
+- **No missing volume is overlooked.** A work has the highest `volume_count` that the copy, its edition or its set gives, or one volume if none does and the copy names none. No copy is offered alone with a lower count than another in its set, or as a whole work when another there has a further volume. Copies outside its set aren't consulted. A set's copies have the same authors and their editions the same title, which is all that tells works apart.
 - **Every fault is disclosed.** A title ends with the warning whenever pages or volumes are missing. A description starts with sentences that name exactly the missing volumes, and each defect with its detail and, among several copies, its volume.
 - **A title fits its limit in whole words.** Each word is whole, or is its entry in the list of abbreviations, an author's initial or `…`. The title starts with the first word of the book's own, and gives its volumes, which it calls a "Takım" only if none is missing.
 - **A change of case keeps every letter.** A dotted İ or i stays dotted, and a dotless I or ı stays dotless.

@@ -23,6 +23,8 @@ pub type Problem =
   | no_price
   | only_in_set(Id)
   | volume_count_too_low(Int)
+  | volume_count_unstated
+  | more_volumes_in_set(Int)
   | volumes_unstated
   | no_such_volume(Int)
   | repeated_volume(Int)
@@ -46,6 +48,9 @@ pub data Items { sets: List<Item>, copies: List<Item> }
 // What tells one work from another, since the stock has no id for one.
 data Work { title: Line?, authors: List<Line> }
 
+// The highest volume_count that a set's copies give, and the highest volume that they name.
+data Extent { volume_count: Int, last_volume: Int }
+
 pub fn Problem.message(self) -> Text {
   match self {
     :unknown_edition(id) => "there's no edition {id}"
@@ -54,6 +59,8 @@ pub fn Problem.message(self) -> Text {
     :no_price => "it has no price"
     :only_in_set(id) => "its set {id} isn't listed, and it has no price of its own"
     :volume_count_too_low(count) => "its volume_count is below the {count} of its edition or set"
+    :volume_count_unstated => "it names its volume, but it and its edition have no volume_count"
+    :more_volumes_in_set(count) => "another copy in its set gives the work {count} volumes or more"
     :volumes_unstated => "the work has several volumes, and the copy doesn't say which it is"
     :no_such_volume(volume) => "volume {volume} is beyond the work's volume_count"
     :repeated_volume(volume) => "it has volume {volume} twice"
@@ -222,9 +229,14 @@ pub fn items(stock: Stock) -> Items {
     identical(members.get(set.id) else [], stock.copies.filter(book => book.set == set.id))
   }
 
+  extents = Map.of(stock.sets, set => (set.id, index.extent_of(members.get(set.id) else [])))
+  prove every book in stock.copies {
+    if book.set is some(id) and extents.get(id) is some(extent) { extent.covers(book, stock) }
+  }
+
   Items {
     sets: stock.sets.map(set => index.set_item(set, members.get(set.id) else [])),
-    copies: stock.copies.map(book => index.copy_item(book)),
+    copies: stock.copies.map(book => index.copy_item(book, extents)),
   }
 }
 
@@ -255,10 +267,39 @@ fn Index.work_of(self, book: Book) -> Work {
   }
 }
 
-fn Index.copy_item(self, book: Book) -> Item {
+spec fn Extent.covers(self, book: Book, stock: Stock) -> Bool {
+  has_no_count_above(@volume_count, book, stock)
+    and every volume in book.volumes { volume <= @last_volume }
+}
+
+fn Index.extent_of(self, books: [Book]) -> Extent {
+  claim every stock: Stock {
+    if @is_of(stock) {
+      every book in books { result.covers(book, stock) }
+    }
+  }
+
+  Extent {
+    volume_count: books.map(book => @highest_count(book)).max() else 1,
+    last_volume: books.flat_map(book => book.volumes).max() else 1,
+  }
+}
+
+fn Index.highest_count(self, book: Book) -> Positive {
+  claim every stock: Stock {
+    if @is_of(stock) { has_no_count_above(result, book, stock) }
+  }
+
+  own = book.details.value.volume_count else 1
+  of_edition = @editions.get(book.edition)?.volume_count else 1
+  of_set = if book.set is some(id) { @sets.get(id)?.volume_count else 1 } else { 1 }
+  max(own, max(of_edition, of_set))
+}
+
+fn Index.copy_item(self, book: Book, extents: Map<Id, Extent>) -> Item {
   known = @details_of(book)
   label = Label { id: book.id, seller: book.seller, title: known.title }
-  offer = @offer_alone(book, known) catch problem {
+  offer = @offer_alone(book, known, extents) catch problem {
     return Item { label, outcome: :flawed(problem) }
   }
 
@@ -283,18 +324,36 @@ fn Index.set_item(self, set: BookSet, books: [Book]) -> Item {
 }
 
 // A copy in a set is only for sale alone if its seller gave it a price.
-fn Index.offer_alone(self, book: Book, known: Details) -> Offer {
+fn Index.offer_alone(self, book: Book, known: Details, extents: Map<Id, Extent>) -> Offer {
   @check_copy(book)
   title = known.title else fail Problem.no_title
   price = book.price
     else fail if book.set is some(id) { Problem.only_in_set(id) } else { Problem.no_price }
-  Offer {
+  offer = Offer {
     id: book.id,
     title,
     details: known,
     price,
     books: [book],
     volume_count: known.volume_count else 1,
+  }
+
+  if book.set is some(id) { check_against_set(offer, extents[id]) }
+  offer
+}
+
+fn check_against_set(offer: Offer, set: Extent) {
+  claim every stock: Stock {
+    every other: Book {
+      if succeeds and set.covers(other, stock) { offer.allows_for(other, stock) }
+    }
+  }
+
+  if set.volume_count > offer.volume_count { fail Problem.more_volumes_in_set(set.volume_count) }
+
+  // A volume beyond the count may just be mistyped, so it only stops a copy that has no warning.
+  if set.last_volume > offer.volume_count and offer.missing_volumes().is_empty() {
+    fail Problem.more_volumes_in_set(set.last_volume)
   }
 }
 
@@ -340,29 +399,24 @@ fn Index.check_copy(self, book: Book) {
     }
   }
 
-  edition = @editions.get(book.edition) else fail Problem.unknown_edition(book.edition)
+  if not @editions.has(book.edition) { fail Problem.unknown_edition(book.edition) }
   if book.set is some(id) and not @sets.has(id) { fail Problem.unknown_set(id) }
   if book.defects.any(defect => defect.kind is :other and defect.detail is none) {
     fail Problem.unexplained_defect
   }
 
-  volume_count = @details_of(book).volume_count else 1
-  check_not_lowered(volume_count, edition)
-  if book.set is some(id) { check_not_lowered(volume_count, @sets[id]) }
+  // With a lower count, a part of the work would pass for the whole.
+  stated = @details_of(book).volume_count
+  volume_count = @highest_count(book)
+  if (stated else 1) < volume_count { fail Problem.volume_count_too_low(volume_count) }
 
   if book.volumes.is_empty() and volume_count > 1 { fail Problem.volumes_unstated }
   if book.volumes.first_where(volume => volume > volume_count) is some(volume) {
     fail Problem.no_such_volume(volume)
   }
 
+  if stated is none and not book.volumes.is_empty() { fail Problem.volume_count_unstated }
   check_no_repeats(book.volumes)
-}
-
-// With a lower count, a part of the work would pass for the whole.
-fn check_not_lowered(volume_count: Positive, work: Details) {
-  if work.volume_count is some(stated) and volume_count < stated {
-    fail Problem.volume_count_too_low(stated)
-  }
 }
 
 fn check_no_repeats(numbers: [Positive]) {

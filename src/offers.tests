@@ -45,7 +45,7 @@ test "a volume isn't sold as a whole work when only its set says that there are 
 }
 
 test "a first volume isn't sold as a whole work for want of a volume_count" {
-  expect copy_outcome("novel", `"price": 1, "volumes": [1]`) is :flawed(_)
+  expect copy_outcome("novel", `"price": 1, "volumes": [1]`) == :flawed(:volume_count_unstated)
   expect copy_outcome("novel", `"price": 1, "volumes": [1], "volume_count": 1`) is :ready(_)
 }
 
@@ -60,7 +60,16 @@ test "a copy isn't sold alone when another in its set shows that the work is lon
     book("a", "novel", `"set": "s", "price": 1` + own),
     book("b", "novel", `"set": "s", ` + other),
   ])
-  expect found.copies[0].outcome is :flawed(_)
+  expect found.copies[0].outcome == :flawed(:more_volumes_in_set(3))
+}
+
+test "whole books that can't be a set are still sold alone" {
+  found = items_of([
+    book("a", "novel", `"set": "s", "price": 1`),
+    book("b", "blank", `"set": "s", "price": 1, "title": "Çile"`),
+  ])
+  expect found.sets[0].outcome == :flawed(:not_one_work)
+  expect found.copies.all(item => item.outcome is :ready(_))
 }
 
 test "a copy may repeat or raise its edition's volume_count" {
