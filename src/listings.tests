@@ -73,3 +73,9 @@ test "a name that doesn't fit is left out, unless it's required" {
     outlet_with(limits, ", \"required\": [\"{field.name}\"]"),
   ) fails Refusal.field_too_long(field)
 }
+
+test "two translators aren't abbreviated into one person" {
+  translated = novel(`, "translator": "Sabahattin Eyüboğlu, Azra Erhat"`)
+  expect list(translated, outlet_with(`"title": 80, "translator": 25`)).translator
+    == "S. Eyüboğlu, A. Erhat"
+}

@@ -39,3 +39,12 @@ test "a title says which volumes there are, and warns of what's missing" {
   expect title([volume(1), volume(4)], 32) == "İnce Memed 2/4 Cilt (EKSİK CİLT)"
   expect title([volume(3, no_pages)], 40) == "İnce Memed 3. Cilt (EKSİK SAYFA VE CİLT)"
 }
+
+test "an author's surname stays whole when it isn't the last word" {
+  (author, short) = each(
+    ("İsmail Hakkı Uzunçarşılı (haz.)", "İ. H. Uzunçarşılı (haz.)"),
+    ("Karaosmanoğlu, Yakup Kadri", "Karaosmanoğlu, Y. Kadri"),
+  )
+  fields = "\"price\": 1, \"title\": \"Anılar\", \"authors\": [\"{author}\"]"
+  expect title([book("k", "blank", fields)], 33) == "Anılar - {short}"
+}
