@@ -10,6 +10,49 @@ test "given names become initials" {
   expect of_name("Fuzuli").map(forms => forms.1) == ["Fuzuli"]
 }
 
+table Person  | full: Str              | short: Str {
+  plain       | "Azra Erhat"           | "A. Erhat"
+  three_names | "İhsan Oktay Anar"     | "İ. O. Anar"
+  one_name    | "Fuzuli"               | "Fuzuli"
+  initial     | "A. Kadir"             | "A. Kadir"
+  particle    | "Guy de Maupassant"    | "G. de Maupassant"
+  inverted    | "Günyol, Vedat"        | "Günyol, Vedat"
+  editor      | "Halil İnalcık (haz.)" | "H. İnalcık (haz.)"
+  and_others  | "İlber Ortaylı vd."    | "İ. Ortaylı vd."
+  junior      | "Kurt Vonnegut Jr."    | "K. Vonnegut Jr."
+  sultan      | "III Selim"            | "III Selim"
+  king        | "Henry VIII"           | "Henry VIII"
+}
+
+table Joiner  | text: Str {
+  comma       | ", "
+  tight_comma | ","
+  semicolon   | "; "
+  dash        | " - "
+  hyphen      | "-"
+  slash       | " / "
+  ampersand   | " & "
+  conjunction | " ve "
+}
+
+test "each person keeps their surname, however they're listed" (
+  first: Person,
+  others: List<(Joiner, Person)>,
+  case: turkish.Case,
+) {
+  full = first.full + others.map(((joiner, person)) => joiner.text + person.full).join("")
+  shortest = first.short
+    + others
+      .map(((joiner, person)) => {
+        // Without a space before it, a given name is part of the word that has the last surname.
+        if joiner.text.ends_with(" ") { return joiner.text + person.short }
+        joiner.text + (person.full.words().list()[..1] + person.short.words().list()[1..]).join(" ")
+      })
+      .join("")
+  short = of_name(case.apply(full)).map(forms => forms.1).join(" ")
+  expect turkish.lower(short) == turkish.lower(shortest)
+}
+
 test "every abbreviation is shorter than its word, and can be found" {
   for word, short in short_forms {
     expect short.size < word.size and short.char_count() < word.char_count()
