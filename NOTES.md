@@ -28,6 +28,7 @@
 - An outlet can't have two grades with the same label, or with the same `at_least`.
 - Categories match in any case, by Turkish rules.
 - An author, translator or publisher that's too long for its field is abbreviated. If it still doesn't fit, it's left out, or the copy is held back if the field is required.
+- Only given names become initials. A word stays whole if it ends a person's name, as it does before a comma, "ve" or "(haz.)", or if it has punctuation, as "Jean-Paul" does.
 - After the faults, a description has whichever whole sentences fit: signatures, the full title, the authors, the edition's details, and then the seller's note.
 - A set's title says "İmzalı" if its author signed any volume, and the description says which.
 - Title case lowers capitals only in a text that's all capitals, and then spares Roman numerals and words without vowels.

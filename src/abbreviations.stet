@@ -71,8 +71,8 @@ pub fn of_word(word: Str) -> Text {
 
 const punctuation = ascii_set(",;:)")
 
-// Returns each word of a person's name beside its short form, which for all but the last is its
-// initial.
+// Returns each word of a name beside its short form, which for a given name is its initial. The
+// text may name several people.
 pub fn of_name(name: Str) -> List<(Text, Text)> {
   claim every (word, short) in result {
     name.word_list().has(word) and (short == word or is_initial_of(short, word))
@@ -83,18 +83,30 @@ pub fn of_name(name: Str) -> List<(Text, Text)> {
   words = name.words().list()
   var forms = List<(Text, Text)>()
   for at, word in words {
-    forms.push((word, if at == words.size - 1 { word } else { initial(word) }))
+    is_given_name = words.get(at + 1) is some(next) and continues_name(next)
+    forms.push((word, if is_given_name { initial(word) } else { word }))
   }
 
   forms
 }
 
-// Particles such as "de" and "von", numerals such as "II." and initials stay as they are.
+const words_after_surnames: List<Text> = ["ve", "ile", "and", "et", "und", "vd", "jr", "sr"]
+
+// A word such as "ve", "&", "(haz.)" or "VIII" shows that the one before it ends a name.
+fn continues_name(word: Str) -> Bool {
+  (letters, rest) = unicode.split_prefix_where(word, c => unicode.is_letter(c))
+  is_numeral = turkish.is_roman_numeral(letters) and not rest.starts_with(".")
+  not (letters.is_empty() or is_numeral or words_after_surnames.has(turkish.lower(letters)))
+}
+
+// Particles such as "de" and "von" and numerals stay as they are. So does a word with punctuation,
+// which may be initials or hold a surname, as "Eyüboğlu," and "Eyüboğlu-Vedat" do.
 fn initial(word: Str) -> Text {
   claim result == word or is_initial_of(result, word)
 
   letters = word.char_list()
-  if letters.size > 2 and unicode.is_upper(letters[0]) and not word.has('.') {
+  is_plain_name = continues_name(word) and letters.all(c => unicode.is_letter(c))
+  if is_plain_name and letters.size > 2 and unicode.is_upper(letters[0]) {
     "{letters[0]}."
   } else {
     word

@@ -163,7 +163,7 @@ fn is_acronym(small: Str) -> Bool {
 }
 
 // Only I, V and X count, since they cover sultans and centuries, and spell no Turkish word.
-fn is_roman_numeral(word: Str) -> Bool {
+pub fn is_roman_numeral(word: Str) -> Bool {
   word.chars.all(c => c is 'I' | 'V' | 'X' or not unicode.is_letter(c))
 }
 
