@@ -1,4 +1,4 @@
-import ./helpers { line }
+import ./helpers { book, line }
 
 fn with_copy(fields: Str) -> Text {
   `{"editions": [{"id": "e", "title": "Çile", "year": 1962, "publisher": "Bedir"}], "copies": [`
@@ -39,4 +39,19 @@ test "an id can't be used twice" {
   expect read(with_copy(`"price": 1}], "sets": [{"id": "k", "price": 1`)) fails RepeatedId {
     id: "k",
   }
+}
+
+test "a text that shows nothing is blank" {
+  fields = each(`"title": "\u200b"`, `"defects": [{"kind": "other", "detail": "\ufeff"}]`)
+  expect refusal(with_copy(fields)).contains("can't be blank")
+}
+
+fn with_two_ids(first: Str, second: Str) -> Text {
+  copies = [first, second].map(id => book(id, "e", `"price": 1`))
+  `{"editions": [], "copies": [` + copies.join(", ") + "]}"
+}
+
+test "a copy can't be entered again under an id that looks the same" {
+  expect refusal(with_two_ids("K1", "K1\u{a0}")) == `"copies[1].id": has to be one word`
+  expect read(with_two_ids("Ş1", "S\u{327}1")) fails RepeatedId { .. }
 }

@@ -48,3 +48,8 @@ test "an author's surname stays whole when it isn't the last word" {
   fields = "\"price\": 1, \"title\": \"Anılar\", \"authors\": [\"{author}\"]"
   expect title([book("k", "blank", fields)], 33) == "Anılar - {short}"
 }
+
+test "a title can't turn its warning back to front" {
+  fields = `"price": 1, "title": "Çile\u202e", "defects": [{"kind": "missing_pages"}]`
+  expect title([book("k", "blank", fields)]) == "Çile (EKSİK SAYFA)"
+}
