@@ -1,4 +1,5 @@
 // Helpers that several modules' tests share.
+import unicode
 import ./line { Line }
 import ./offers { Items, Offer }
 import ./outlets { Outlet }
@@ -52,4 +53,16 @@ pub fn outlet_with(limits: Str = `"title": 80`, fields: Str = "") -> Outlet {
     + "}]"
   all = outlets.read(source) catch e { panic("a test's outlet is valid: {e}") }
   all[0]
+}
+
+// Every character that has this Unicode property.
+pub fn chars_with(property: Text) -> List<Char> {
+  ranges = unicode.property_ranges(property) else panic("{property} is a property")
+  ranges.chunks(2).list().flat_map(range => List.filled_by(range[1] - range[0] + 1, at => {
+    Char.of(u32(range[0] + at)) else panic("a property's code points are characters")
+  }))
+}
+
+pub fn invisible_chars() -> List<Char> {
+  chars_with("White_Space") + chars_with("Default_Ignorable_Code_Point")
 }

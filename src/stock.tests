@@ -1,4 +1,4 @@
-import ./helpers { book, line }
+import ./helpers { book, invisible_chars, line }
 
 fn with_copy(fields: Str) -> Text {
   `{"editions": [{"id": "e", "title": "Çile", "year": 1962, "publisher": "Bedir"}], "copies": [`
@@ -54,4 +54,12 @@ fn with_two_ids(first: Str, second: Str) -> Text {
 test "a copy can't be entered again under an id that looks the same" {
   expect refusal(with_two_ids("K1", "K1\u{a0}")) == `"copies[1].id": has to be one word`
   expect read(with_two_ids("Ş1", "S\u{327}1")) fails RepeatedId { .. }
+}
+
+test "no invisible character tells two ids apart" {
+  for c in invisible_chars() {
+    expect read(with_two_ids("K1", "K1{c}")) fails json.Error { .. }
+  }
+
+  expect read(with_two_ids("Ş1", "S1")).copies.size == 2
 }
