@@ -17,7 +17,7 @@
 7. The catalog is in Turkish alphabetical order, and has each thing for sale once.
 
 ## Other rules
-- An unknown field, a value of the wrong form or an id that's used twice stops the whole run, since a misspelled field could hide a fault. Copies and sets can't share an id.
+- An unknown field, a value of the wrong form or an id that's used twice stops the whole run, since a misspelled field could hide a fault. Copies and sets can't share an id. An id can't have a space or an invisible character, and two that differ only in how an accent was typed count as one used twice.
 - A copy that's well formed but makes no sense, such as one with an unknown edition, is only held back. So is its set. Neither is in the catalog.
 - A set's copies are of one work, and have one seller and the same `volume_count`, and no volume twice.
 - Where a set can be listed, it's preferred to its copies. Where it can't, its copies that have prices are offered alone. The catalog does the same.
@@ -32,7 +32,7 @@
 - After the faults, a description has whichever whole sentences fit: signatures, the full title, the authors, the edition's details, and then the seller's note.
 - A set's title says "İmzalı" if its author signed any volume, and the description says which.
 - Title case lowers capitals only in a text that's all capitals, and then spares Roman numerals and words without vowels.
-- Text is put in Unicode's composed form, with single spaces. A character is a code point.
+- Text is put in Unicode's composed form, with single spaces. Marks that change its direction are dropped, and so are words that show nothing. A character is a code point.
 - The catalog sorts word by word, with numbers first and by value. It ignores case, apostrophes and accents that don't make a Turkish letter. Ties go by author, volume and id.
 - A feed has sets first, and then single copies, in the stock's order. It's for programs, so its cells aren't altered to stop a spreadsheet's formulas, as held-back.csv's are.
 - Each output file is replaced whole. If a run is cut short, some may still be the last run's.

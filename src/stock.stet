@@ -1,6 +1,7 @@
 // The stock file, in which sellers describe each copy once.
 import format
 import json { Json }
+import unicode
 import ./details { Details, Positive }
 import ./grades { Grade }
 import ./line { Line }
@@ -10,7 +11,9 @@ pub type Id = Text where is_id(it), "has to be one word"
 pub type Price = Decimal(2) where it > 0, "has to be more than 0"
 
 fn is_id(text: Str) -> Bool {
-  not text.is_empty() and not text.has(' ') and not text.has_controls()
+  not text.is_empty()
+    and not text.has_controls()
+    and not text.chars.any(c => c.is_space() or unicode.is_default_ignorable(c))
 }
 
 pub table DefectKind | label: Str {
@@ -88,7 +91,8 @@ fn check_distinct(ids: [Id]) {
 
   var seen = Set<Text>()
   for id in ids {
-    if seen.has(id) { fail RepeatedId { id } }
-    seen.add(id)
+    composed = unicode.nfc(id)  // A Ş may have been typed as an S and a cedilla.
+    if seen.has(composed) { fail RepeatedId { id } }
+    seen.add(composed)
   }
 }
