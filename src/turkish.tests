@@ -12,6 +12,12 @@ test "title case" {
   expect Case.title.apply("TDK YAYINLARI") == "TDK Yayınları"
 }
 
+test "title case sees a numeral, an acronym or a suffix that touches punctuation" {
+  expect Case.title.apply("II.ABDÜLHAMİD") == "II.Abdülhamid"
+  expect Case.title.apply("TBMM'NİN TARİHİ") == "TBMM'nin Tarihi"
+  expect Case.title.apply("A.B.D.'de bir yıl") == "A.B.D.'de Bir Yıl"
+}
+
 table Letter      | text: Str | dots: Str {
   small_dotted    | "i"       | "dotted"
   capital_dotted  | "İ"       | "dotted"
