@@ -18,6 +18,18 @@ test "title case sees a numeral, an acronym or a suffix that touches punctuation
   expect Case.title.apply("A.B.D.'de bir yıl") == "A.B.D.'de Bir Yıl"
 }
 
+test "a title that's rightly cased stays so, and comes back from capitals" {
+  for start in ["", "Osmanlı ", "'", "Osmanlı ‘", "(", "3.", "XIX.", "Dr."] {
+    for stem in ["Işık", "İzmir", "II", "XIV", "I-II", "Cilt-III", "TBMM", "A.B.D.", "1990"] {
+      for end in ["", ")", "'", "'ı", "'de", "’nin", "'m", ".Yüzyıl", " ve Divan-ı Hikmet"] {
+        title = "{start}{stem}{end}"
+        expect Case.title.apply(title) == title
+        expect Case.title.apply(upper(title)) == title
+      }
+    }
+  }
+}
+
 table Letter      | text: Str | dots: Str {
   small_dotted    | "i"       | "dotted"
   capital_dotted  | "İ"       | "dotted"
