@@ -31,7 +31,7 @@
 - Only given names become initials. A word stays whole if it ends a person's name, as it does before a comma, "ve" or "(haz.)", or if it has punctuation, as "Jean-Paul" does.
 - After the faults, a description has whichever whole sentences fit: signatures, the full title, the authors, the edition's details, and then the seller's note.
 - A set's title says "İmzalı" if its author signed any volume, and the description says which.
-- Title case lowers capitals only in a text that's all capitals, and then spares Roman numerals and words without vowels.
+- Title case lowers capitals only in a text that's all capitals, and then spares Roman numerals of I, V and X, and words without vowels, apart from honorifics such as "Dr." and "Hz.". It lowers conjunctions and particles such as "ve" and "mi" in any text, unless they come first.
 - Text is put in Unicode's composed form, with single spaces. Marks that change its direction are dropped, and so are words that show nothing. A character is a code point.
 - The catalog sorts word by word, with numbers first and by value. It ignores case, apostrophes and accents that don't make a Turkish letter. Ties go by author, volume and id.
 - A feed has sets first, and then single copies, in the stock's order. It's for programs, so its cells aren't altered to stop a spreadsheet's formulas, as held-back.csv's are.

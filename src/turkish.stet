@@ -138,8 +138,8 @@ fn title_case(text: Str) -> Text {
     small = lower(word)
     if not words.is_empty() and small_words.has(small.trim_end_chars("?")) {
       words.push(small)
-    } else if is_all_capitals and not is_roman_numeral(word) and not is_acronym(small) {
-      words.push(capitalize(small))
+    } else if is_all_capitals {
+      words.push(capitalize(lower_except(word, kept_capitals(word))))
     } else {
       words.push(capitalize(word))
     }
@@ -157,9 +157,54 @@ proof fn joins_are_recased(was: [[u8]], now: [[u8]]) {
   if last > 0 { joins_are_recased(was[..last], now[..last]) }
 }
 
-// A word without a vowel is read letter by letter, as the publishers YKY and TDK are.
+fn lower_except(word: Str, is_kept: [Bool]) -> Text {
+  claim utf8_chars(result).size == utf8_chars(word).size
+  claim every at, code in utf8_chars(result) {
+    code == utf8_chars(word)[at] or code == small_of(utf8_chars(word)[at])
+  }
+
+  var changed = "", done = 0
+  for c in word.chars {
+    invariant utf8_chars(word)[utf8_chars(changed).size..] == utf8_chars(_rest)
+
+    proof utf8_push(changed, Int(lower_char(c)))
+    proof utf8_push(changed, Int(c))
+    changed.push_char(if is_kept[done] { c } else { lower_char(c) })
+    done += 1
+  }
+
+  changed
+}
+
+// Says for each character whether it's in a numeral or an acronym. Either may have a suffix, and
+// punctuation may join a numeral to another word, as in "II.ABDÜLHAMİD".
+fn kept_capitals(word: Str) -> List<Bool> {
+  pieces = word.char_list()
+    .chunks_by(c => unicode.is_punctuation_or_symbol(c))
+    .map(piece => Text.from_chars(piece))
+
+  var kept = List<Bool>()
+  for at, piece in pieces {
+    // The last I of "1990'I" or "DİVAN-I" is a suffix, and not a numeral.
+    is_suffix = at >= 2
+      and (pieces[at - 1].chars.any(c => is_apostrophe(c))
+        or piece == "I" and pieces[at - 1] == "-" and not is_roman_numeral(pieces[at - 2]))
+    is_kept = not is_suffix and (is_roman_numeral(piece) or is_acronym(lower(piece)))
+    kept.grow_by(piece.char_count(), is_kept)
+  }
+
+  kept
+}
+
+// Keyboards and old texts give it many shapes.
+pub fn is_apostrophe(c: Char) -> Bool { c is '\'' | '’' | '‘' | 'ʼ' | '´' | '`' }
+
+const honorifics: List<Text> = ["dr", "hz", "mr", "mrs", "st"]
+
+// Any other word without a vowel is read letter by letter, as the publishers YKY and TDK are.
 fn is_acronym(small: Str) -> Bool {
-  not small.chars.any(c => "aâeıiîoöuûü".chars.any(vowel => vowel == c))
+  not honorifics.has(small)
+    and not small.chars.any(c => "aâeıiîoöuûü".chars.any(vowel => vowel == c))
 }
 
 // Only I, V and X count, since they cover sultans and centuries, and spell no Turkish word.
@@ -180,6 +225,7 @@ fn capitalize(word: Str) -> Text {
 
     proof utf8_push(changed, Int(upper_char(c)))
     proof utf8_push(changed, Int(c))
+    if is_apostrophe(c) and changed.ends_with(".") { is_at_start = false }
     changed.push_char(if is_at_start { upper_char(c) } else { c })
     if unicode.is_letter(c) or c.is_digit() { is_at_start = false }
     if c == '.' { is_at_start = true }
