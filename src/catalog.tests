@@ -28,6 +28,27 @@ test "books with one title go by author, and then by volume" {
   expect entries(items).map(offer => offer.id) == ["c", "b", "a"]
 }
 
+test "a title is where a reader would look for it" {
+  (first, second) = each(
+    ("80 Günde Devriâlem", "20.000 Fersah"),
+    ("Œuvres", "Zaman"),
+    ("Łódź", "Moskova"),
+    ("İzmirde", "İzmir´in"),
+    ("1300 Salnamesi", "١٣٢٥ Salnamesi"),
+    ("١٣٢٥ Salnamesi", "1400 Salnamesi"),
+  )
+  expect contents(page(items_of([titled("a", second), titled("b", first)])), "h3")
+    == [first, second]
+}
+
+test "one author's books with one title go by their subtitles" {
+  items = items_of([
+    titled("a", "Bütün Eserleri", `, "authors": ["Sait Faik"], "subtitle": "Semaver"`),
+    titled("b", "Bütün Eserleri", `, "authors": ["Sait Faik"], "subtitle": "Alemdağ"`),
+  ])
+  expect contents(page(items), "h3") == ["Bütün Eserleri: Alemdağ", "Bütün Eserleri: Semaver"]
+}
+
 test "a set stands in for its volumes, unless it can't be sold" {
   first = book("a", "saga", `"set": "s", "volumes": [1], "price": 5`)
   expect contents(page(items_of([first, book("b", "saga", `"set": "s", "volumes": [2]`)])), "h3")
