@@ -1,3 +1,5 @@
+import ./helpers { chars_with }
+
 fn is_ascending(texts: [Str]) -> Bool {
   every i in 1..texts.size { sort_key(texts[i - 1]) < sort_key(texts[i]) }
 }
@@ -35,4 +37,15 @@ test "headings" {
 test "any text has a place" (text: Text) {
   expect sort_key(text) == sort_key(turkish.lower(text))
   expect heading(text).char_count() == 1
+}
+
+test "every letter of Europe's Latin alphabets is filed under a letter" {
+  for c in chars_with("Letter").filter(c => c is 'À'..='ſ') { expect heading("{c}") != "#" }
+}
+
+test "every digit is filed by its value" {
+  for c in chars_with("Nd") {
+    value = unicode.digit_value(c) else panic("a digit has a value")
+    expect sort_key("1{c}") == sort_key("1{value}")
+  }
 }

@@ -84,6 +84,12 @@ table Piece       | typed: Str | filed: Str {
   zero            | "0"        | "0"
   nine            | "9"        | "9"
   ten             | "10"       | "10"
+  thousand        | "1.000 "   | "1000 "
+  not_thousand    | "9.9 "     | "9 9 "
+  ottoman_nine    | "٩"        | "9"
+  ligature        | "Œ"        | "oe"
+  stroke          | "ø"        | "o"
+  loose_acute     | "´"        | ""
   space           | " "        | " "
   hyphen          | "-"        | " "
   apostrophe      | "’"        | ""
@@ -118,4 +124,12 @@ test "the page has each copy once, in the order of a model" (titles: [Pieces; 6]
   copies = ids.map(at => titled("{at}", "“" + shelf[at].map(piece => piece.typed).join("") + "”"))
   expect contents(page(items_of(copies)), "span")
     == ids.sorted_by(at => filing(shelf[at])).map(at => "İyi · Ada · {at}")
+}
+
+test "subtitles break a tie in the order of the model" (subtitles: [Pieces; 6]) {
+  ids = List.filled_by(subtitles.size, at => at)
+  typed = subtitles.map(subtitle => subtitle.map(piece => piece.typed).join(""))
+  copies = ids.map(at => titled("{at}", "Şiirler", ", \"subtitle\": \"“{typed[at]}”\""))
+  expect entries(items_of(copies)).map(offer => "{offer.id}")
+    == ids.sorted_by(at => filing(subtitles[at])).map(at => "{at}")
 }
