@@ -33,7 +33,7 @@
 - A set's title says "İmzalı" if its author signed any volume, and the description says which.
 - Title case lowers capitals only in a text that's all capitals, and then spares Roman numerals of I, V and X, and words without vowels, apart from honorifics such as "Dr." and "Hz.". It lowers conjunctions and particles such as "ve" and "mi" in any text, unless they come first.
 - Text is put in Unicode's composed form, with single spaces. Marks that change its direction are dropped, and so are words that show nothing. A character is a code point.
-- The catalog sorts word by word, with numbers first and by value. It ignores case, apostrophes and accents that don't make a Turkish letter. Ties go by author, volume and id.
+- The catalog sorts word by word, with numbers first and by value, even as "20.000" or in Ottoman digits. It ignores case, apostrophes and accents that don't make a Turkish letter, and files Œ as OE and ß as SS. Ties go by author, volume, subtitle and id.
 - A feed has sets first, and then single copies, in the stock's order. It's for programs, so its cells aren't altered to stop a spreadsheet's formulas, as held-back.csv's are.
 - Each output file is replaced whole. If a run is cut short, some may still be the last run's.
 - A feed whose outlet is gone is pointed out, but not deleted.

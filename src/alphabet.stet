@@ -40,9 +40,15 @@ pub fn heading(text: Str) -> Text {
 
 // Splits a text into words and numbers, of small letters without foreign accents. None is empty.
 fn runs(text: Str) -> List<List<Char>> {
-  text.char_list()
-    .filter(c => not is_silent(c))
-    .map(c => base_letter(c))
+  typed = text.char_list()
+  var filed = List<Char>()
+  for at, c in typed {
+    if is_silent(c) or is_thousands_mark(typed, at) { continue }
+    base = base_letter(c)
+    if spelling(base) is some(plain) { filed.append(plain.char_list()) } else { filed.push(base) }
+  }
+
+  filed
     .chunks_by(c => (c.is_digit(), unicode.is_letter(c)))
     .filter(run => run[0].is_digit() or unicode.is_letter(run[0]))
     .map(run => copy run)
@@ -51,13 +57,41 @@ fn runs(text: Str) -> List<List<Char>> {
 // Apostrophes, the ayn and hamza of Ottoman titles, loose accents and soft hyphens are part of a
 // word, but don't affect its place.
 fn is_silent(c: Char) -> Bool {
-  c is '\'' | '’' | '‘' | 'ʼ' | 'ʿ' | 'ʾ' | '\u{300}'..='\u{36f}' or unicode.is_default_ignorable(c)
+  turkish.is_apostrophe(c)
+    or c is 'ʿ' | 'ʾ' | '\u{300}'..='\u{36f}'
+    or unicode.is_default_ignorable(c)
 }
 
-// Ç and Ö are letters of their own, but Â and É are filed as A and E.
+// The period in "20.000", but not the one in "3.14".
+fn is_thousands_mark(text: [Char], at: Int) -> Bool {
+  if text[at] != '.' or at == 0 or not unicode.is_digit(text[at - 1]) { return false }
+  after = text[at + 1..]
+  (after.find_where(c => not unicode.is_digit(c)) else after.size) == 3
+}
+
+// Ç and Ö are letters of their own, but Â and É are filed as A and E, and the Ottoman ٣ as 3.
 fn base_letter(c: Char) -> Char {
+  if unicode.digit_value(c) is some(value) { return Char("0123456789"[value]) }
   small = turkish.lower_char(c)
   if letters.has(small) { small } else { unicode.nfd("{small}").char_list()[0] }
+}
+
+// The Latin letters that Unicode doesn't split into a plain letter and an accent.
+table spelling(letter: Char) -> Str? {
+  'æ'        => "ae"
+  'ð' or 'đ' => "d"
+  'ħ'        => "h"
+  'ĳ'        => "ij"
+  'ĸ'        => "k"
+  'ł' or 'ŀ' => "l"
+  'ŉ' or 'ŋ' => "n"
+  'ø'        => "o"
+  'œ'        => "oe"
+  'ſ'        => "s"
+  'ß'        => "ss"
+  'ŧ'        => "t"
+  'þ'        => "th"
+  else       => none
 }
 
 fn letter_weight(c: Char) -> Int {

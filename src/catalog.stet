@@ -90,13 +90,14 @@ fn for_sale(items: [Item]) -> List<Offer> {
   items.filter_map(item => if item.outcome is :ready(offer) { offer } else { none })
 }
 
-type Place = (List<Int>, List<Int>, List<Int>, List<Int>)
+type Place = (List<Int>, List<Int>, List<Int>, List<Int>, List<Int>)
 
 fn place(offer: Offer) -> Place {
   (
     alphabet.sort_key(offer.title.value),
     alphabet.sort_key(descriptions.authors(offer)),
     offer.volumes().map(volume => Int(volume)).sorted(),
+    alphabet.sort_key(offer.details.subtitle?.value else ""),
     alphabet.sort_key(offer.id),
   )
 }
