@@ -50,7 +50,7 @@ Proved, for every feed:
 - **No grade is improved.** A listing's grade is on the outlet's scale, and promises no more than any of its copies has.
 - **No missing volume is overlooked.** A work has the highest `volume_count` that the copy, its edition or its set gives, or one volume if none does and the copy names none. No copy is offered alone with a lower count than another in its set, or as a whole work when another there has a further volume. Copies outside its set aren't consulted. A set's copies have the same authors and their editions the same title, which is all that tells works apart.
 - **Every fault is disclosed.** A title ends with the warning whenever pages or volumes are missing. A description starts with sentences that name exactly the missing volumes, and each defect with its detail and, among several copies, its volume.
-- **A title fits its limit in whole words.** Each word is whole, or is its entry in the list of abbreviations, an author's initial or `…`. The title starts with the first word of the book's own, and gives its volumes, which it calls a "Takım" only if none is missing.
+- **A title fits its limit in whole words.** Each word is whole, or is its entry in the list of abbreviations, an author's initial or `…`. The title starts with the first word of the book's own, or its abbreviation, and gives its volumes, which it calls a "Takım" only if none is missing. "İmzalı" is added only if the author signed one of its copies, and "1. Baskı" only if its `printing`, as inherited, is 1.
 - **A change of case keeps every letter.** A dotted İ or i stays dotted, and a dotless I or ı stays dotless.
 
 Proved, for the catalog: it has each set that's for sale once, each copy that's for sale outside those sets once, and nothing else, in the order of the titles' sort keys. That the keys follow the Turkish alphabet is only tested, against a model.

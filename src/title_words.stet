@@ -25,10 +25,16 @@ spec fn is_whole_word(text: [u8], offer: Offer) -> Bool {
     or (known.subtitle is some(subtitle) and is_word_of(text, subtitle.value))
     or is_word_of(text, due_volume_label(offer))
     or (known.authors is some(authors) and any author in authors { is_name_of(text, author.value) })
-    or is_word_of(text, "İmzalı")
-    or is_word_of(text, "1. Baskı")
+    or (is_signed_by_author(offer) and is_word_of(text, "İmzalı"))
+    or (known.printing == 1 and is_word_of(text, "1. Baskı"))
     or (known.publisher is some(publisher) and is_word_of(text, publisher.value))
     or (known.year is some(year) and is_word_of(text, signed_decimal(year)))
+}
+
+spec fn is_signed_by_author(offer: Offer) -> Bool {
+  any book in offer.books {
+    any signature in book.signatures { signature.by is :author }
+  }
 }
 
 // The text is one of the phrase's words or its abbreviation, in any case.
