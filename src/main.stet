@@ -43,6 +43,11 @@ fn run(options: Options) {
     }
   }
 
+  // It keeps them for the outlet whose file it goes in.
+  claim before feed_output(_, outlet, feed) {
+    any stock.read returned given { feed.is_true_to(given, outlet) }
+  }
+
   claim before exports.held_back_text(planned) {
     any stock.read returned given {
       every (outlet, feed) in planned { feed.is_true_to(given, outlet) }
@@ -58,11 +63,7 @@ fn run(options: Options) {
     .map(outlet => (outlet, feeds.plan(items, outlet)))
 
   folder = options.out.path()
-  var outputs = plans.map(((outlet, feed)) => Output {
-    path: "{folder}/feeds/{feed_name(outlet)}",
-    text: exports.feed_text(feed, outlet.format),
-  })
-
+  var outputs = plans.map(((outlet, feed)) => feed_output(folder, outlet, feed))
   outputs.push(Output { path: "{folder}/catalog.html", text: catalog.page(items).text() })
   outputs.push(Output { path: "{folder}/held-back.csv", text: exports.held_back_text(plans) })
 
@@ -79,6 +80,13 @@ fn run(options: Options) {
     if not name.starts_with(".") and not plans.any(((outlet, _)) => feed_name(outlet) == name) {
       io.print_error("sahaf: feeds/{name} belongs to no outlet, and wasn't updated")
     }
+  }
+}
+
+fn feed_output(folder: Path, outlet: Outlet, feed: Feed) -> Output {
+  Output {
+    path: "{folder}/feeds/{feed_name(outlet)}",
+    text: exports.feed_text(feed, outlet.format),
   }
 }
 
