@@ -1,11 +1,17 @@
 # Notes
 
 ## Open questions
+- **Should a copy with its own `year` still inherit its edition's `printing`?** For now it does, like any other detail. So a 1987 copy of a first printing of 1955 is titled "1. Baskı - 1987", unless its seller gives its `printing` too. The alternative is to leave the printing out when the years differ.
+- **Should a set say that it mixes editions?** For now it doesn't, and details that differ are just left out. So one publisher's volume 1 and another's volume 2 are a plain "2 Cilt Takım", even if they're in different languages or split the work in different places. The alternatives are to disclose that like a fault, or to hold the set back.
+- **Should a price of `1.500` be refused?** For now it's 1.50 lira, as JSON means it, though a Turkish seller may mean 1,500.
 - **Should foreign words get Turkish case rules?** The spec says that dotted and dotless I survive, with no exception, and nothing tells a foreign word from a Turkish one. So an outlet that wants capitals gets "OLİVER TWİST".
 - **Can a set be a bundle of unrelated books?** For now it's the volumes of one work or numbered series, so that its missing volumes can be worked out.
-- **What makes two volumes parts of one work?** The stock has no id for a work. For now they need the same authors, and editions with the same title (a copy's own title counts only if its edition has none). So a series whose volumes have their own titles needs one edition for the series, and one whose volumes name different authors can't be a set. Two publishers' editions of one work can be mixed, though they may split it in different places.
+- **What makes two volumes parts of one work?** The stock has no id for a work. For now they need the same authors, and editions with the same title (a copy's own title counts only if its edition has none). So a series whose volumes have their own titles needs one edition for the series, and one whose volumes name different authors can't be a set. They're compared exactly, so editions called "İnce Memed" and "İNCE MEMED" can't either.
 - **Should a copy's `volume_count` bind the other copies of its edition?** For now only those in its set, so that one seller's slip can't hold back another's books. So if an edition has no count, a copy that names no volume is listed as whole, even beside one that says it's volume 2 of 4. The alternative is to require a count on every edition.
 - **May one outlet have a set while another has its volumes?** The spec's rule is about one feed, so yes, but only if the seller gave those volumes prices of their own.
+- **Should the book's own title use the trade's abbreviations?** For now it uses all of them, so where room is short "Cilt Bakımı" (skin care) becomes "C. Bakımı". The alternative is to keep "C.", "Tk." and "Bs." for the volume and the printing.
+- **Can an author be an institution?** For now nothing tells one from a person, so where room is short "Türk Dil Kurumu" becomes "T. D. Kurumu".
+- **Should title case put a capital after a hyphen?** For now it doesn't, which is right for "Tarih-i Cevdet", but turns "TÜRKÇE-İNGİLİZCE" into "Türkçe-ingilizce".
 
 ## Rules that must always hold
 1. No outlet shows my copy in a better grade than I gave it, or my set in a better grade than its worst volume.
@@ -30,7 +36,7 @@
 - An author, translator or publisher that's too long for its field is abbreviated. If it still doesn't fit, it's left out, or the copy is held back if the field is required.
 - Only given names become initials. A word stays whole if it ends a person's name, as it does before a comma, "ve" or "(haz.)", or if it has punctuation, as "Jean-Paul" does.
 - After the faults, a description has whichever whole sentences fit: signatures, the full title, the authors, the edition's details, and then the seller's note.
-- A set's title says "İmzalı" if its author signed any volume, and the description says which.
+- A set's title says "İmzalı" if its author signed any volume, and the description says which if it has room.
 - Title case lowers capitals only in a text that's all capitals, and then spares Roman numerals of I, V and X, and words without vowels, apart from honorifics such as "Dr." and "Hz.". It lowers conjunctions and particles such as "ve" and "mi" in any text, unless they come first.
 - Text is put in Unicode's composed form, with single spaces. Marks that change its direction are dropped, and so are words that show nothing. A character is a code point.
 - The catalog sorts word by word, with numbers first and by value, even as "20.000" or in Ottoman digits. It ignores case, apostrophes and accents that don't make a Turkish letter, and files Œ as OE and ß as SS. Ties go by author, volume, subtitle and id.

@@ -11,7 +11,7 @@ Writes secondhand book listings for several outlets, from one description of eac
 | catalog.html | a catalog to print from a browser, by title in Turkish alphabetical order |
 | held-back.csv | each copy and set that an outlet doesn't get, and why, with semicolons for a Turkish spreadsheet |
 
-It exits with 0 even if copies are held back, with 2 if an input is refused, in which case nothing is written, and with 3 if an output can't be written.
+It exits with 0 even if copies are held back, with 2 if an input is refused, in which case nothing is written, and with 3 if one of its files can't be written. If only its summary can't be printed, it exits with 101, or 141 for a closed pipe.
 
 ## The stock
 See [example/stock.json](example/stock.json). It has three lists, and every entry has an `id` of one word.
@@ -57,10 +57,11 @@ Proved, for the catalog: it has each set that's for sale once, each copy that's 
 
 Only tested:
 - reading the files and tidying their text, and writing the feeds, held-back.csv and the catalog's page, with its headings, grades and faults;
-- inheriting a listing's title, authors and other details;
+- a listing's seller, and inheriting its title, authors and other details;
 - that what can be sold is for sale, that what an outlet can take is listed, and the reason that's given otherwise;
 - that a set has one seller, and no offer has a volume twice;
-- which words and sentences are preferred when room is short, which letters get capitals, and the catalog's ties;
+- which words and sentences are preferred when room is short, that a title's words keep their order and `…` marks those that it lost, and that a surname never becomes an initial;
+- which letters get capitals, and the catalog's ties;
 - categories, required fields, and the limits of a listing's fields other than its title.
 
 A script checks the rules again on the files written for some 16,000 random copies. A run on 325,000 copies and three outlets took 7 seconds and 1.9 GB.
