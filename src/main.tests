@@ -1,6 +1,7 @@
 // These tests run the real main on a simulated machine.
 import csv
 import server/scenarios { CommandResult, check_concurrent, read_file, run_command, write_file }
+import ./helpers { book }
 
 const example_stock: [u8] = embed "../example/stock.json"
 const example_outlets: [u8] = embed "../example/outlets.json"
@@ -121,5 +122,51 @@ test "a damaged file is used or refused, without a crash" (
     }
 
     expect run_command("stock outlets -o o").exit_code is 0 | 2
+  })
+}
+
+fn outlet(name: Str, limits: Str = `"title": 80`, fields: Str = "") -> Text {
+  `{"name": "`
+    + name
+    + `", "format": "csv", "grades": [{"label": "İyi", "at_least": "good"}], `
+    + "\"default_category\": \"Kitap\", \"limits\": \{{limits}}{fields}}"
+}
+
+// Runs the command on a stock with these entries, and writes to the folder o.
+fn run_on(editions: Str, copies: [Text], sets: Str, outlet_list: [Text]) -> CommandResult {
+  write_file(
+    "stock",
+    "\{\"editions\": [{editions}], \"copies\": [{copies.join(", ")}], \"sets\": [{sets}]}",
+  )
+  write_file("outlets", "[{outlet_list.join(", ")}]")
+  run_command("stock outlets --out o")
+}
+
+fn too_many_digits(path: Str) -> CommandResult {
+  CommandResult {
+    exit_code: 2,
+    stderr: "sahaf: stock: \"{path}\": must have at most 2 digits after the point\n",
+  }
+}
+
+test "a copy that's priced at 18.500 isn't offered at 18.50" with scenarios {
+  with_example(() => {
+    edition = `{"id": "memed", "title": "İnce Memed"}`
+    expect run_on(edition, [book("K1", "memed", `"price": 18.500`)], "", [outlet("pazar")])
+      == too_many_digits("copies[0].price")
+    expect read_file("o/feeds/pazar.csv") is none and read_file("o/catalog.html") is none
+  })
+}
+
+test "a set that's priced at 1.250 in quotes isn't offered at 1.25" with scenarios {
+  with_example(() => {
+    edition = `{"id": "can", "title": "Savaş ve Barış", "volume_count": 2}`
+    copies = [
+      book("K1", "can", `"set": "T1", "volumes": [1]`),
+      book("K2", "can", `"set": "T1", "volumes": [2]`),
+    ]
+    expect run_on(edition, copies, `{"id": "T1", "price": "1.250"}`, [outlet("pazar")])
+      == too_many_digits("sets[0].price")
+    expect read_file("o/feeds/pazar.csv") is none and read_file("o/catalog.html") is none
   })
 }
