@@ -63,3 +63,49 @@ test "no invisible character tells two ids apart" {
 
   expect read(with_two_ids("Ş1", "S1")).copies.size == 2
 }
+
+table Digit | text: Str {
+  zero      | "0"
+  five      | "5"
+  nine      | "9"
+}
+
+type Digits = List<Digit> where it.size <= 5
+type Quoting = bare | quoted | escaped
+
+fn as_json(number: Str, quoting: Quoting) -> Text {
+  match quoting {
+    :bare => number
+    :quoted => json.quote(number)
+    :escaped => json.quote(number).replace("0", `\u0030`).replace(".", `\u002e`)
+  }
+}
+
+test "a price is read as it's written, or refused for a third digit after the point" (
+  whole: Digits,
+  fraction: Digits,
+  quoting: Quoting,
+  is_of_set: Bool,
+) {
+  lira = "1" + whole.map(digit => digit.text).join("")
+  places = fraction.map(digit => digit.text).join("")
+  price = as_json(if places.is_empty() { lira } else { "{lira}.{places}" }, quoting)
+  (fields, path) = if is_of_set {
+    (`"set": "s"}], "sets": [{"id": "s", "price": ` + price, "sets[0].price")
+  } else {
+    (`"price": ` + price, "copies[0].price")
+  }
+
+  if places.size > 2 {
+    expect refusal(with_copy(fields)) == "\"{path}\": must have at most 2 digits after the point"
+  } else {
+    stock = read(with_copy(fields))
+    asked = if is_of_set { stock.sets[0].price } else { stock.copies[0].price else panic("priced") }
+    expect asked.text() == "{lira}.{places.pad_end(2, '0')}"
+  }
+}
+
+test "an exponent doesn't excuse a third digit, or count as one" {
+  expect refusal(with_copy(`"price": ` + each("1.500e3", "1.850E+1"))).contains("at most 2 digits")
+  expect refusal(with_copy(`"price": ` + each("1.50e3", "1.5E+10", "18500e-2"))) == "accepted"
+}
