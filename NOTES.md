@@ -3,7 +3,6 @@
 ## Open questions
 - **Should a copy with its own `year` still inherit its edition's `printing`?** For now it does, like any other detail. So a 1987 copy of a first printing of 1955 is titled "1. Baskı - 1987", unless its seller gives its `printing` too. The alternative is to leave the printing out when the years differ.
 - **Should a set say that it mixes editions?** For now it doesn't, and details that differ are just left out. So one publisher's volume 1 and another's volume 2 are a plain "2 Cilt Takım", even if they're in different languages or split the work in different places. The alternatives are to disclose that like a fault, or to hold the set back.
-- **Should a price of `1.500` be refused?** For now it's 1.50 lira, as JSON means it, though a Turkish seller may mean 1,500.
 - **Should foreign words get Turkish case rules?** The spec says that dotted and dotless I survive, with no exception, and nothing tells a foreign word from a Turkish one. So an outlet that wants capitals gets "OLİVER TWİST".
 - **Can a set be a bundle of unrelated books?** For now it's the volumes of one work or numbered series, so that its missing volumes can be worked out.
 - **What makes two volumes parts of one work?** The stock has no id for a work. For now they need the same authors, and editions with the same title (a copy's own title counts only if its edition has none). So a series whose volumes have their own titles needs one edition for the series, and one whose volumes name different authors can't be a set. They're compared exactly, so editions called "İnce Memed" and "İNCE MEMED" can't either.
@@ -21,9 +20,11 @@
 5. No feed offers my copy twice, as it would if it were both alone and in a set. A set has all the copies that name it.
 6. No copy or set vanishes: for each outlet, it's either in the feed or in the list of what's held back, with a reason, and never both.
 7. The catalog is in Turkish alphabetical order, and has each thing for sale once.
+8. No book is offered at a price that was written with more than two digits after the point.
 
 ## Other rules
 - An unknown field, a value of the wrong form or an id that's used twice stops the whole run, since a misspelled field could hide a fault. Copies and sets can't share an id. An id can't have a space or an invisible character, and two that differ only in how an accent was typed count as one used twice.
+- A price with more than two digits after the point is of the wrong form, even if they're zeros, it's in quotes or an exponent follows.
 - A copy that's well formed but makes no sense, such as one with an unknown edition, is only held back. So is its set. Neither is in the catalog.
 - A set's copies are of one work, and have one seller and the same `volume_count`, and no volume twice.
 - Where a set can be listed, it's preferred to its copies. Where it can't, its copies that have prices are offered alone. The catalog does the same.

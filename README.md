@@ -18,7 +18,7 @@ See [example/stock.json](example/stock.json). It has three lists, and every entr
 
 - **`editions`** have any of these details: `title`, `subtitle`, `authors` (a list), `translator`, `publisher`, `year`, `printing`, `isbn`, `language`, `binding`, `pages`, `category` (such as `Edebiyat/Roman`) and `volume_count`.
 - **`copies`** have a `seller`, an `edition` and a `grade`: `new`, `like_new`, `very_good`, `good`, `fair` or `poor`. A copy inherits its edition's details, and may override any, but it's held back if its `volume_count` is lower than its edition's or its set's. It may also have:
-  - `price`, in lira. A copy in a set is only ever offered alone if it has one.
+  - `price`, in lira, such as `18500` or `18.50`. A copy's or a set's price with more than two digits after the point, such as `18.500`, stops the run. A copy in a set is only ever offered alone if it has one.
   - `volumes`, such as `[2]`, which it needs if the work has several, and `set`. A copy that names its volumes needs a `volume_count`, of its own or from its edition.
   - `defects`, each with a `kind` and perhaps a `detail`. The kinds are `missing_pages`, `torn_pages`, `loose_binding`, `water_damage`, `stains`, `foxing`, `underlining`, `writing`, `library_stamp`, `cover_wear`, `missing_jacket` and `other`, which needs its detail.
   - `signatures`, each `by` the `author`, `translator` or `illustrator`, and perhaps inscribed `to` someone.

@@ -3,7 +3,8 @@ import markup
 import ./alphabet
 import ./descriptions
 import ./offers { Item, Items, Offer }
-import ./stock { Id, Price }
+import ./prices { Price }
+import ./stock { Id }
 import ./title_words
 
 const style: Html = embed "catalog_style.html"
@@ -121,5 +122,6 @@ fn article(offer: Offer) -> Html {
 
 // Turkish puts periods between thousands, and a comma before the kuruş.
 fn lira(price: Price) -> Text {
-  "{(price.units / 100).with_commas().replace(",", ".")},{(price.units % 100).zero_pad(2)} TL"
+  kurus = price.lira.units
+  "{(kurus / 100).with_commas().replace(",", ".")},{(kurus % 100).zero_pad(2)} TL"
 }

@@ -35,7 +35,7 @@ fn csv_feed(rows: [Listing]) -> Text {
       cell(row.pages),
       row.category.value,
       row.grade.value,
-      row.price.text(),
+      row.price.lira.text(),
       row.description,
       row.copies.join(" "),
     ])

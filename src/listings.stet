@@ -8,7 +8,8 @@ import ./lengths { Limit, is_within }
 import ./line { Line }
 import ./offers { Offer }
 import ./outlets { Field, Outlet }
-import ./stock { Id, Price }
+import ./prices { Price }
+import ./stock { Id }
 import ./title_words
 
 // A row of a feed. `copies` has the ids of the copies that a buyer gets.

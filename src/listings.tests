@@ -25,7 +25,7 @@ test "a listing has the outlet's category, grade, case and lengths" {
       pages: none,
       category: line("10"),
       grade: line("B"),
-      price: 450.50,
+      price: json.decode<Price>("450.50"),
       description: "Leke. Saatleri Ayarlama Enstitüsü. 1961.",
       copies: ["k"],
     }

@@ -2,7 +2,8 @@
 import ./details { Details, Positive }
 import ./grades { Grade }
 import ./line { Line }
-import ./stock { Book, BookSet, Id, Price, Stock }
+import ./prices { Price }
+import ./stock { Book, BookSet, Id, Stock }
 import ./volumes { Run }
 
 // A copy or a set that's described well enough to sell.

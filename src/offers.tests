@@ -84,7 +84,7 @@ test "a set has its worst volume's grade, and the details that its volumes share
     volume(1, `, "defects": [{"kind": "missing_pages"}]`, "fair"),
     volume(2),
   ])
-  expect offer.id == "s" and offer.price == 900 and offer.grade() == :fair
+  expect offer.id == "s" and offer.price.lira == 900 and offer.grade() == :fair
   expect offer.books.map(member => member.id) == ["v1", "v2", "v4"]
   expect offer.details.year == 2004 and offer.details.printing is none
   expect volumes.describe(offer.missing_volumes()) == "3" and offer.lacks_pages()

@@ -5,10 +5,10 @@ import unicode
 import ./details { Details, Positive }
 import ./grades { Grade }
 import ./line { Line }
+import ./prices { Price }
 
 // A feed lists a set's copies with spaces between their ids.
 pub type Id = Text where is_id(it), "has to be one word"
-pub type Price = Decimal(2) where it > 0, "has to be more than 0"
 
 fn is_id(text: Str) -> Bool {
   not text.is_empty()

@@ -14,7 +14,7 @@ fn refusal(source: Str) -> Text {
 
 test "a copy inherits what it doesn't override" {
   stock = read(with_copy(`"year": 1969, "price": 120.5`))
-  expect stock.copies[0].price == 120.50
+  expect stock.copies[0].price?.lira == 120.50
   expect stock.copies[0].details.value.inherit(stock.editions[0].details.value)
     == Details { title: line("Çile"), publisher: line("Bedir"), year: 1969 }
 }
@@ -101,7 +101,7 @@ test "a price is read as it's written, or refused for a third digit after the po
   } else {
     stock = read(with_copy(fields))
     asked = if is_of_set { stock.sets[0].price } else { stock.copies[0].price else panic("priced") }
-    expect asked.text() == "{lira}.{places.pad_end(2, '0')}"
+    expect asked.lira.text() == "{lira}.{places.pad_end(2, '0')}"
   }
 }
 
