@@ -170,3 +170,40 @@ test "a set that's priced at 1.250 in quotes isn't offered at 1.25" with scenari
     expect read_file("o/feeds/pazar.csv") is none and read_file("o/catalog.html") is none
   })
 }
+
+// One column of an outlet's CSV feed.
+fn column(outlet_name: Str, heading: Str) -> List<Text> {
+  rows = csv.rows(saved("o/feeds/{outlet_name}.csv"), ',') catch e { panic("a feed is CSV: {e}") }
+  at = rows[0].find(heading) else panic("a feed has the column {heading}")
+  rows[1..].map(row => row[at])
+}
+
+test "a 1987 copy isn't a first printing because its edition of 1955 was" with scenarios {
+  with_example(() => {
+    editions = `
+      {"id": "memed", "title": "İnce Memed", "authors": ["Yaşar Kemal"], "year": 1955, "printing": 1},
+      {"id": "yilsiz", "title": "Semaver", "printing": 2}
+      `
+    copies = [
+      book("K1", "memed", `"price": 90, "year": 1987`),
+      book("K2", "memed", `"price": 18500`),
+      book("K3", "memed", `"price": 18.5, "year": 1955`),
+      book("K4", "memed", `"price": 90, "year": 1987, "printing": 12`),
+      book("K5", "yilsiz", `"price": 90, "year": 1952`),
+    ]
+    both = [outlet("pazar"), outlet("nadir", fields: `, "required": ["printing"]`)]
+    expect run_on(editions, copies, "", both) == CommandResult {
+      stdout: "pazar: 5 listings; 0 copies and 0 sets held back\n"
+        + "nadir: 4 listings; 1 copy and 0 sets held back\n",
+    }
+
+    expect column("pazar", "title")[..3] == [
+      "İnce Memed - Yaşar Kemal - 1987",
+      "İnce Memed - Yaşar Kemal - 1. Baskı - 1955",
+      "İnce Memed - Yaşar Kemal - 1. Baskı - 1955",
+    ]
+    expect column("pazar", "printing") == ["", "1", "1", "12", "2"]
+    expect column("pazar", "description")[0] == "İnce Memed. Yaşar Kemal. 1987."
+    expect column("pazar", "price")[..3] == ["90.00", "18500.00", "18.50"]
+  })
+}

@@ -131,3 +131,16 @@ test "volumes from two editions of one work make a set" {
   offer = offer_of([volume(1), book("k", "reprint", `"set": "s", "volumes": [2, 3, 4]`)])
   expect offer.id == "s" and offer.missing_volumes().is_empty()
 }
+
+test "a set with a year of its own doesn't take its volumes' printing, unless they have no one year" {
+  (second_year, set_fields, printing) = each(
+    (2004, `, "year": 1987`, 0),
+    (2004, `, "year": 1987, "printing": 12`, 12),
+    (2004, `, "year": 2004`, 1),
+    (2004, "", 1),
+    (2005, `, "year": 1987`, 1),
+  )
+  members = [volume(1, `, "printing": 1`), volume(2, ", \"printing\": 1, \"year\": {second_year}")]
+  expect items_of(members, set_fields).sets[0].outcome is :ready(offer)
+    and offer.details.printing == Positive.of(printing)
+}
