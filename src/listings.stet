@@ -71,6 +71,7 @@ pub spec fn is_faithful(listing: Listing, offer: Offer, outlet: Outlet) -> Bool 
   listing.id == offer.id
     and listing.copies == offer.books.map(book => book.id)
     and listing.price == offer.price
+    and listing.printing == offer.details.printing
     and is_fairly_graded(listing, offer, outlet)
     and is_within(listing.title, Limit { max: outlet.limits.title, unit: outlet.limits.unit })
     and title_words.is_title_of(listing.title, offer)

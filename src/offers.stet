@@ -172,6 +172,36 @@ spec fn is_part_of(book: Book, work: Work, stock: Stock) -> Bool {
   }
 }
 
+spec fn is_of_year(book: Book, year: Int, stock: Stock) -> Bool {
+  any edition in stock.editions {
+    edition.id == book.edition
+      and (book.details.value.year else edition.details.value.year) is some(known)
+      and known == year
+  }
+}
+
+// The seller gave the copy this printing, or else an edition did that isn't of another year.
+spec fn is_of_printing(book: Book, printing: Positive, stock: Stock) -> Bool {
+  own = book.details.value
+  if own.printing is some(given) { return given == printing }
+  any edition in stock.editions {
+    edition.id == book.edition
+      and edition.details.value.printing == printing
+      and if edition.details.value.year is some(year) { is_of_year(book, year, stock) }
+  }
+}
+
+// The seller gave the set this printing, or else all its copies have it, and they aren't all of one
+// year that's not the set's.
+spec fn is_printing_of_set(printing: Positive, own: Details, books: [Book], stock: Stock) -> Bool {
+  if own.printing is some(given) { return given == printing }
+  (every book in books { is_of_printing(book, printing, stock) }) and every year: Int {
+    if own.year is some(given) and given != year {
+      any book in books { not is_of_year(book, year, stock) }
+    }
+  }
+}
+
 // The offer is of just this copy, with the grade, defects and volumes that its seller gave. Nothing
 // else in its set shows that it lacks more.
 pub spec fn Offer.is_of_copy(self, book: Book, stock: Stock) -> Bool {
@@ -179,6 +209,7 @@ pub spec fn Offer.is_of_copy(self, book: Book, stock: Stock) -> Bool {
     and identical(@books, [book])
     and book.price == @price
     and is_volume_count(@volume_count, book, stock)
+    and (if @details.printing is some(printing) { is_of_printing(book, printing, stock) })
     and every other in stock.copies {
       if book.set is not none and other.set == book.set { @allows_for(other, stock) }
     }
@@ -191,6 +222,13 @@ pub spec fn Offer.is_of_set(self, set: BookSet, stock: Stock) -> Bool {
     and is_permutation(@books, stock.copies.filter(book => book.set == set.id))
     and @price == set.price
     and @is_one_work(stock)
+    and @has_printing_of(set, stock)
+}
+
+spec fn Offer.has_printing_of(self, set: BookSet, stock: Stock) -> Bool {
+  if @details.printing is some(printing) {
+    is_printing_of_set(printing, set.details.value, @books, stock)
+  }
 }
 
 pub spec fn Offer.is_one_work(self, stock: Stock) -> Bool {
@@ -311,7 +349,9 @@ fn Index.set_item(self, set: BookSet, books: [Book]) -> Item {
   claim result.label.id == set.id
   claim if result.outcome is :ready(offer) {
     is_permutation(offer.books, books) and offer.price == set.price and every stock: Stock {
-      if @is_of(stock) { offer.is_one_work(stock) }
+      if @is_of(stock) {
+        offer.is_one_work(stock) and offer.has_printing_of(set, stock)
+      }
     }
   }
 
