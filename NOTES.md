@@ -1,7 +1,6 @@
 # Notes
 
 ## Open questions
-- **Should a copy with its own `year` still inherit its edition's `printing`?** For now it does, like any other detail. So a 1987 copy of a first printing of 1955 is titled "1. Baskı - 1987", unless its seller gives its `printing` too. The alternative is to leave the printing out when the years differ.
 - **Should a set say that it mixes editions?** For now it doesn't, and details that differ are just left out. So one publisher's volume 1 and another's volume 2 are a plain "2 Cilt Takım", even if they're in different languages or split the work in different places. The alternatives are to disclose that like a fault, or to hold the set back.
 - **Should foreign words get Turkish case rules?** The spec says that dotted and dotless I survive, with no exception, and nothing tells a foreign word from a Turkish one. So an outlet that wants capitals gets "OLİVER TWİST".
 - **Can a set be a bundle of unrelated books?** For now it's the volumes of one work or numbered series, so that its missing volumes can be worked out.
@@ -21,6 +20,7 @@
 6. No copy or set vanishes: for each outlet, it's either in the feed or in the list of what's held back, with a reason, and never both.
 7. The catalog is in Turkish alphabetical order, and has each thing for sale once.
 8. No book is offered at a price that was written with more than two digits after the point.
+9. No copy takes its printing from an edition of another year.
 
 ## Other rules
 - An unknown field, a value of the wrong form or an id that's used twice stops the whole run, since a misspelled field could hide a fault. Copies and sets can't share an id. An id can't have a space or an invisible character, and two that differ only in how an accent was typed count as one used twice.

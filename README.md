@@ -17,13 +17,13 @@ It exits with 0 even if copies are held back, with 2 if an input is refused, in 
 See [example/stock.json](example/stock.json). It has three lists, and every entry has an `id` of one word.
 
 - **`editions`** have any of these details: `title`, `subtitle`, `authors` (a list), `translator`, `publisher`, `year`, `printing`, `isbn`, `language`, `binding`, `pages`, `category` (such as `Edebiyat/Roman`) and `volume_count`.
-- **`copies`** have a `seller`, an `edition` and a `grade`: `new`, `like_new`, `very_good`, `good`, `fair` or `poor`. A copy inherits its edition's details, and may override any, but it's held back if its `volume_count` is lower than its edition's or its set's. It may also have:
+- **`copies`** have a `seller`, an `edition` and a `grade`: `new`, `like_new`, `very_good`, `good`, `fair` or `poor`. A copy inherits its edition's details, and may override any, but it's held back if its `volume_count` is lower than its edition's or its set's. If its own `year` differs from its edition's, it doesn't inherit the `printing`, which is then unknown unless it gives one. It may also have:
   - `price`, in lira, such as `18500` or `18.50`. A copy's or a set's price with more than two digits after the point, such as `18.500`, stops the run. A copy in a set is only ever offered alone if it has one.
   - `volumes`, such as `[2]`, which it needs if the work has several, and `set`. A copy that names its volumes needs a `volume_count`, of its own or from its edition.
   - `defects`, each with a `kind` and perhaps a `detail`. The kinds are `missing_pages`, `torn_pages`, `loose_binding`, `water_damage`, `stains`, `foxing`, `underlining`, `writing`, `library_stamp`, `cover_wear`, `missing_jacket` and `other`, which needs its detail.
   - `signatures`, each `by` the `author`, `translator` or `illustrator`, and perhaps inscribed `to` someone.
   - `note`. It's left out where there's no room, so faults belong in `defects`.
-- **`sets`** have a `price`. A set's copies are volumes of one work: they have the same authors and `volume_count`, and their editions have the same title. A set inherits the details that all its copies agree on, and may override any but `volume_count`. Its grade is its worst copy's.
+- **`sets`** have a `price`. A set's copies are volumes of one work: they have the same authors and `volume_count`, and their editions have the same title. A set inherits the details that all its copies agree on, and may override any but `volume_count`. If they agree on a `year` and the set's own differs, it doesn't inherit their `printing`. Its grade is its worst copy's.
 
 ## The outlets
 See [example/outlets.json](example/outlets.json). Each outlet has:
@@ -50,6 +50,7 @@ Proved, for every feed:
 - **No grade is improved.** A listing's grade is on the outlet's scale, and promises no more than any of its copies has.
 - **No missing volume is overlooked.** A work has the highest `volume_count` that the copy, its edition or its set gives, or one volume if none does and the copy names none. No copy is offered alone with a lower count than another in its set, or as a whole work when another there has a further volume. Copies outside its set aren't consulted. A set's copies have the same authors and their editions the same title, which is all that tells works apart.
 - **Every fault is disclosed.** A title ends with the warning whenever pages or volumes are missing. A description starts with sentences that name exactly the missing volumes, and each defect with its detail and, among several copies, its volume.
+- **No printing comes from another year.** A listing's printing is the one that its seller gave it, or else that of an edition which isn't of another year. A set that gives none has one only if all its copies have it, and they aren't all of one year that differs from the set's.
 - **A title fits its limit in whole words.** Each word is whole, or is its entry in the list of abbreviations, an author's initial or `…`. The title starts with the first word of the book's own, or its abbreviation, and gives its volumes, which it calls a "Takım" only if none is missing. "İmzalı" is added only if the author signed one of its copies, and "1. Baskı" only if its `printing`, as inherited, is 1.
 - **A change of case keeps every letter.** A dotted İ or i stays dotted, and a dotless I or ı stays dotless.
 
@@ -57,7 +58,7 @@ Proved, for the catalog: it has each set that's for sale once, each copy that's 
 
 Only tested:
 - reading the files and tidying their text, and writing the feeds, held-back.csv and the catalog's page, with its headings, grades and faults;
-- a listing's seller, and inheriting its title, authors and other details;
+- a listing's seller, and inheriting its title, authors and other details, including that a printing is inherited where it should be;
 - that what can be sold is for sale, that what an outlet can take is listed, and the reason that's given otherwise;
 - that a set has one seller, and no offer has a volume twice;
 - which words and sentences are preferred when room is short, that a title's words keep their order and `…` marks those that it lost, and that a surname never becomes an initial;

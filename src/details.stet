@@ -20,8 +20,9 @@ pub data Details is Json {
   volume_count: Positive? = none,
 }
 
-// Fills in from `parent` whatever isn't given here.
+// Fills in from `parent` whatever isn't given here, apart from the printing of another year.
 pub fn Details.inherit(self, parent: Details) -> Details {
+  is_other_year = @year is not none and parent.year is not none and @year != parent.year
   Details {
     title: @title else parent.title,
     subtitle: @subtitle else parent.subtitle,
@@ -29,7 +30,7 @@ pub fn Details.inherit(self, parent: Details) -> Details {
     translator: @translator else parent.translator,
     publisher: @publisher else parent.publisher,
     year: @year else parent.year,
-    printing: @printing else parent.printing,
+    printing: if is_other_year { @printing } else { @printing else parent.printing },
     isbn: @isbn else parent.isbn,
     language: @language else parent.language,
     binding: @binding else parent.binding,
@@ -42,6 +43,14 @@ pub fn Details.inherit(self, parent: Details) -> Details {
 // What a set can take from its volumes: whatever they all agree on, apart from a count of pages. So
 // one first printing among reprints doesn't make the set a first printing.
 pub fn in_common(volumes: [Details]) -> Details {
+  claim if result.printing is not none {
+    volumes.size > 0 and every volume in volumes { volume.printing == result.printing }
+  }
+
+  claim if volumes.size > 0 and every volume in volumes { volume.year == volumes[0].year } {
+    result.year == volumes[0].year
+  }
+
   Details {
     title: agreed(volumes.map(volume => volume.title)),
     subtitle: agreed(volumes.map(volume => volume.subtitle)),

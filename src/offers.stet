@@ -202,6 +202,13 @@ spec fn is_printing_of_set(printing: Positive, own: Details, books: [Book], stoc
   }
 }
 
+spec fn are_inherited(known: Details, book: Book, stock: Stock) -> Bool {
+  (if known.printing is some(printing) { is_of_printing(book, printing, stock) })
+    and every year: Int {
+      if is_of_year(book, year, stock) { known.year is some(given) and given == year }
+    }
+}
+
 // The offer is of just this copy, with the grade, defects and volumes that its seller gave. Nothing
 // else in its set shows that it lacks more.
 pub spec fn Offer.is_of_copy(self, book: Book, stock: Stock) -> Bool {
@@ -269,9 +276,7 @@ pub fn items(stock: Stock) -> Items {
   }
 
   extents = Map.of(stock.sets, set => (set.id, index.extent_of(members.get(set.id) else [])))
-  prove every book in stock.copies {
-    if book.set is some(id) and extents.get(id) is some(extent) { extent.covers(book, stock) }
-  }
+  prove are_extents_of(extents, stock)
 
   Items {
     sets: stock.sets.map(set => index.set_item(set, members.get(set.id) else [])),
@@ -290,11 +295,25 @@ spec fn Index.is_of(self, stock: Stock) -> Bool {
 }
 
 fn Index.details_of(self, book: Book) -> Details {
+  claim every stock: Stock {
+    if @is_of(stock) { are_inherited(result, book, stock) }
+  }
+
   if @editions.get(book.edition) is some(edition) {
     book.details.value.inherit(edition)
   } else {
     book.details.value
   }
+}
+
+fn Index.details_of_set(self, set: BookSet, books: [Book]) -> Details {
+  claim every stock: Stock {
+    if @is_of(stock) and result.printing is some(printing) {
+      is_printing_of_set(printing, set.details.value, books, stock)
+    }
+  }
+
+  set.details.value.inherit(details.in_common(books.map(book => @details_of(book))))
 }
 
 // The edition's title comes first, since the copy's own may be that of one volume.
@@ -309,6 +328,12 @@ fn Index.work_of(self, book: Book) -> Work {
 spec fn Extent.covers(self, book: Book, stock: Stock) -> Bool {
   has_no_count_above(@volume_count, book, stock)
     and every volume in book.volumes { volume <= @last_volume }
+}
+
+spec fn are_extents_of(extents: Map<Id, Extent>, stock: Stock) -> Bool {
+  every book in stock.copies {
+    if book.set is some(id) and extents.get(id) is some(extent) { extent.covers(book, stock) }
+  }
 }
 
 fn Index.extent_of(self, books: [Book]) -> Extent {
@@ -336,6 +361,13 @@ fn Index.highest_count(self, book: Book) -> Positive {
 }
 
 fn Index.copy_item(self, book: Book, extents: Map<Id, Extent>) -> Item {
+  claim result.label.id == book.id
+  claim every stock: Stock {
+    if @is_of(stock) and are_extents_of(extents, stock) and result.outcome is :ready(offer) {
+      offer.is_of_copy(book, stock)
+    }
+  }
+
   known = @details_of(book)
   label = Label { id: book.id, seller: book.seller, title: known.title }
   offer = @offer_alone(book, known, extents) catch problem {
@@ -355,7 +387,7 @@ fn Index.set_item(self, set: BookSet, books: [Book]) -> Item {
     }
   }
 
-  known = set.details.value.inherit(details.in_common(books.map(book => @details_of(book))))
+  known = @details_of_set(set, books)
   label = Label { id: set.id, seller: books.first()?.seller, title: known.title }
   offer = @offer_together(set, books, known) catch problem {
     return Item { label, outcome: :flawed(problem) }
@@ -402,6 +434,8 @@ fn Index.offer_together(self, set: BookSet, books: [Book], known: Details) -> Of
   claim if succeeds {
     result.id == set.id and result.price == set.price and is_permutation(result.books, books)
   }
+
+  claim if succeeds { result.details == known }
 
   claim every stock: Stock {
     if succeeds and @is_of(stock) { result.is_one_work(stock) }
