@@ -207,3 +207,59 @@ test "a 1987 copy isn't a first printing because its edition of 1955 was" with s
     expect column("pazar", "price")[..3] == ["90.00", "18500.00", "18.50"]
   })
 }
+
+test "a set of two publishers' volumes says so, or isn't listed" with scenarios {
+  with_example(() => {
+    editions = `
+      {"id": "can", "title": "Savaş ve Barış", "authors": ["Lev Tolstoy"], "volume_count": 2,
+       "publisher": "Can Yayınları", "translator": "Leyla Soykut", "language": "Türkçe"},
+      {"id": "is", "title": "Savaş ve Barış", "authors": ["Lev Tolstoy"], "volume_count": 2,
+       "publisher": "İş Bankası", "translator": "Tansu Akgün", "language": "Türkçe"}
+      `
+    copies = [
+      book("K1", "can", `"set": "T1", "volumes": [1], "price": 200`),
+      book("K2", "is", `"set": "T1", "volumes": [2], "defects": [{"kind": "stains"}]`),
+    ]
+    set = `{"id": "T1", "price": 500, "publisher": "Can Yayınları"}`
+    both = [
+      outlet("tam", `"title": 80, "description": 70`),
+      outlet("dar", `"title": 80, "description": 69`),
+    ]
+    expect run_on(editions, copies, set, both) == CommandResult {
+      stdout: "tam: 1 listing; 0 copies and 0 sets held back\n"
+        + "dar: 1 listing; 1 copy and 1 set held back\n",
+    }
+
+    faults = "Leke (2. cilt). Ciltlerin yayınevi farklı. Ciltlerin çevirmeni farklı."
+    expect column("tam", "description") == [faults]
+    expect saved("o/catalog.html").contains("<p class=\"faults\">{faults}</p>")
+    expect column("tam", "title") == ["Savaş ve Barış 2 Cilt Takım - Lev Tolstoy - Can Yayınları"]
+    expect column("tam", "grade") == ["İyi"] and column("dar", "id") == ["K1"]
+  })
+}
+
+test "two languages make a mixed set, but two years or one translator don't" with scenarios {
+  with_example(() => {
+    edition = `
+      {"id": "can", "title": "Savaş ve Barış", "authors": ["Lev Tolstoy"], "volume_count": 2,
+       "publisher": "Can Yayınları", "year": 1990}
+      `
+    copies = [
+      book("K1", "can", `"set": "T1", "volumes": [1], "translator": "Leyla Soykut"`),
+      book("K2", "can", `"set": "T1", "volumes": [2], "year": 1994`),
+      book("K3", "can", `"set": "T2", "volumes": [1], "language": "Türkçe"`),
+      book("K4", "can", `"set": "T2", "volumes": [2], "language": "Rusça"`),
+    ]
+    sets = `{"id": "T1", "price": 500}, {"id": "T2", "price": 500}`
+    both = [
+      outlet("tam", `"title": 80, "description": 22`),
+      outlet("dar", `"title": 80, "description": 21`),
+    ]
+    expect run_on(edition, copies, sets, both) == CommandResult {
+      stdout: "tam: 2 listings; 0 copies and 0 sets held back\n"
+        + "dar: 1 listing; 2 copies and 1 set held back\n",
+    }
+
+    expect column("tam", "description") == ["Savaş ve Barış.", "Ciltlerin dili farklı."]
+  })
+}
