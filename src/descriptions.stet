@@ -4,8 +4,8 @@ import ./offers { Offer }
 import ./stock { Book, Defect }
 import ./volumes { Run }
 
-// The text starts with a sentence for the missing volumes, and one for each defect. None of the
-// code that writes a description has a part in this rule.
+// The text starts with a sentence for the missing volumes, and one for each defect and mismatch.
+// None of the code that writes a description has a part in this rule.
 pub spec fn discloses(text: [u8], offer: Offer) -> Bool {
   any sentences: List<Text> {
     text.starts_with(sentences.join(" ")) and tell_all(sentences, offer)
@@ -16,6 +16,9 @@ spec fn tell_all(sentences: [Text], offer: Offer) -> Bool {
   (if offer.is_short_of_volumes() {
     any text in sentences { tells_missing_volumes(text, offer) }
   })
+    and (every mismatch in offer.mismatches {
+      any text in sentences { text == mismatch.sentence }
+    })
     and every book in offer.books {
       every defect in book.defects {
         any text in sentences { tells_defect(text, offer, book, defect) }

@@ -1,4 +1,4 @@
-import ./helpers { book, offer_of }
+import ./helpers { book, items_of, offer_of }
 
 fn within(max: Int) -> Limit { Limit { max, unit: :characters } }
 
@@ -43,4 +43,64 @@ test "every detail of an edition is stated" {
     `
   expect fit(offer_of([book("k", "blank", fields)]), none)
     == "Dava: Roman. Çeviren: Ahmet Cemal. Ciltli. 224 sayfa. Dili: Türkçe. ISBN 9789750719356."
+}
+
+// The last two are alike to a reader, but texts are compared exactly.
+table Name | text: Str {
+  remzi    | "Remzi"
+  can      | "Can"
+  capitals | "CAN"
+}
+
+data Names { publisher: Name?, translator: Name?, language: Name? }
+data Volume { of_edition: Names, own: Names, is_stained: Bool }
+
+fn Names.as_fields(self) -> Text {
+  [("publisher", @publisher), ("translator", @translator), ("language", @language)]
+    .filter_map(((field, name)) => ", \"{field}\": \"{(try name).text}\"")
+    .join("")
+}
+
+fn are_mixed(names: [Name?]) -> Bool { Set.of(names.filter_map(name => name)).size > 1 }
+
+test "a set's faults end with each way in which its volumes differ, whatever the set says" (
+  shelf: [Volume; 3],
+  of_set: Names,
+  lacks_a_volume: Bool,
+) {
+  count = if lacks_a_volume { 4 } else { 3 }
+  var editions = List<Text>(), copies = List<Text>(), due = List<Text>()
+  if lacks_a_volume { due.push("Eksik cilt: 4 (tamamı 4 cilt).") }
+  for at, volume in shelf {
+    shared = "\"title\": \"T\", \"volume_count\": {count}"
+    editions.push("\{\"id\": \"e{at}\", {shared}{volume.of_edition.as_fields()}}")
+    var fields = "\"set\": \"s\", \"volumes\": [{at + 1}]{volume.own.as_fields()}"
+    if volume.is_stained {
+      fields += `, "defects": [{"kind": "stains"}]`
+      due.push("Leke ({at + 1}. cilt).")
+    }
+
+    copies.push(book("k{at}", "e{at}", fields))
+  }
+
+  if are_mixed(shelf.map(volume => volume.own.publisher else volume.of_edition.publisher)) {
+    due.push("Ciltlerin yayınevi farklı.")
+  }
+
+  if are_mixed(shelf.map(volume => volume.own.translator else volume.of_edition.translator)) {
+    due.push("Ciltlerin çevirmeni farklı.")
+  }
+
+  if are_mixed(shelf.map(volume => volume.own.language else volume.of_edition.language)) {
+    due.push("Ciltlerin dili farklı.")
+  }
+
+  found = items_of(copies, of_set.as_fields(), editions.join(", "))
+  :ready(set) = found.sets[0].outcome else panic("a mixed set can still be sold")
+  expect faults(set) == due
+
+  room = due.join(" ").char_count()
+  if room > 0 {
+    expect fit(set, within(room)) == due.join(" ") and fit(set, within(room - 1)) is none
+  }
 }

@@ -20,6 +20,13 @@ pub data Details is Json {
   volume_count: Positive? = none,
 }
 
+// The ways in which a set's volumes may not match, in the order in which a buyer is told of them.
+pub table Mismatch | sentence: Str {
+  publisher        | "Ciltlerin yayınevi farklı."
+  translator       | "Ciltlerin çevirmeni farklı."
+  language         | "Ciltlerin dili farklı."
+}
+
 // Fills in from `parent` whatever isn't given here, apart from the printing of another year.
 pub fn Details.inherit(self, parent: Details) -> Details {
   is_other_year = @year is not none and parent.year is not none and @year != parent.year

@@ -7,7 +7,7 @@ import ./stock
 
 pub fn line(text: Str) -> Line { Line.read(text) else panic("a test's line isn't blank") }
 
-const editions = `
+const usual_editions = `
   {"id": "novel", "title": "Saatleri Ayarlama Enstitüsü", "authors": ["Ahmet Hamdi Tanpınar"],
    "publisher": "Remzi Kitabevi", "year": 1961, "printing": 1, "category": "Edebiyat/Roman"},
   {"id": "saga", "title": "İnce Memed", "authors": ["Yaşar Kemal"], "volume_count": 4,
@@ -24,7 +24,7 @@ pub fn book(id: Str, edition: Str, fields: Str, grade: Str = "good", seller: Str
 }
 
 // The items of a stock with these copies, and a set "s" that has these fields beside its price.
-pub fn items_of(copies: [Text], set_fields: Str = "") -> Items {
+pub fn items_of(copies: [Text], set_fields: Str = "", editions: Str = usual_editions) -> Items {
   source = `{"editions": [`
     + editions
     + `], "copies": [`

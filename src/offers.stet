@@ -1,5 +1,5 @@
 // What the stock has for sale, before any outlet's rules: each copy alone, and each set.
-import ./details { Details, Positive }
+import ./details { Details, Mismatch, Positive }
 import ./grades { Grade }
 import ./line { Line }
 import ./prices { Price }
@@ -14,6 +14,7 @@ pub data Offer {
   price: Price,
   books: List<Book>,
   volume_count: Positive,
+  mismatches: List<Mismatch> = [],
 } where books.size > 0
 
 // Why no outlet can be given a copy or a set.
@@ -209,6 +210,39 @@ spec fn are_inherited(known: Details, book: Book, stock: Stock) -> Bool {
     }
 }
 
+// The copy has this publisher, translator or language, of its own or from its edition.
+spec fn has_detail(book: Book, kind: Mismatch, text: Line, stock: Stock) -> Bool {
+  any edition in stock.editions {
+    own = book.details.value
+    parent = edition.details.value
+    edition.id == book.edition
+      and text == match kind {
+        :publisher => own.publisher else parent.publisher
+        :translator => own.translator else parent.translator
+        :language => own.language else parent.language
+      }
+  }
+}
+
+// No two of the copies differ in this detail.
+spec fn all_match(books: [Book], kind: Mismatch, stock: Stock) -> Bool {
+  every book in books {
+    every other in books {
+      every text: Line {
+        every other_text: Line {
+          if has_detail(book, kind, text, stock) and has_detail(other, kind, other_text, stock) {
+            text == other_text
+          }
+        }
+      }
+    }
+  }
+}
+
+spec fn Offer.has_all_mismatches(self, stock: Stock) -> Bool {
+  every kind: Mismatch { @mismatches.has(kind) or all_match(@books, kind, stock) }
+}
+
 // The offer is of just this copy, with the grade, defects and volumes that its seller gave. Nothing
 // else in its set shows that it lacks more.
 pub spec fn Offer.is_of_copy(self, book: Book, stock: Stock) -> Bool {
@@ -230,6 +264,7 @@ pub spec fn Offer.is_of_set(self, set: BookSet, stock: Stock) -> Bool {
     and @price == set.price
     and @is_one_work(stock)
     and @has_printing_of(set, stock)
+    and @has_all_mismatches(stock)
 }
 
 spec fn Offer.has_printing_of(self, set: BookSet, stock: Stock) -> Bool {
@@ -382,7 +417,9 @@ fn Index.set_item(self, set: BookSet, books: [Book]) -> Item {
   claim if result.outcome is :ready(offer) {
     is_permutation(offer.books, books) and offer.price == set.price and every stock: Stock {
       if @is_of(stock) {
-        offer.is_one_work(stock) and offer.has_printing_of(set, stock)
+        offer.is_one_work(stock)
+          and offer.has_printing_of(set, stock)
+          and offer.has_all_mismatches(stock)
       }
     }
   }
