@@ -1,7 +1,6 @@
 # Notes
 
 ## Open questions
-- **Should a set say that it mixes editions?** For now it doesn't, and details that differ are just left out. So one publisher's volume 1 and another's volume 2 are a plain "2 Cilt Takım", even if they're in different languages or split the work in different places. The alternatives are to disclose that like a fault, or to hold the set back.
 - **Should foreign words get Turkish case rules?** The spec says that dotted and dotless I survive, with no exception, and nothing tells a foreign word from a Turkish one. So an outlet that wants capitals gets "OLİVER TWİST".
 - **Can a set be a bundle of unrelated books?** For now it's the volumes of one work or numbered series, so that its missing volumes can be worked out.
 - **What makes two volumes parts of one work?** The stock has no id for a work. For now they need the same authors, and editions with the same title (a copy's own title counts only if its edition has none). So a series whose volumes have their own titles needs one edition for the series, and one whose volumes name different authors can't be a set. They're compared exactly, so editions called "İnce Memed" and "İNCE MEMED" can't either.
@@ -21,6 +20,7 @@
 7. The catalog is in Turkish alphabetical order, and has each thing for sale once.
 8. No book is offered at a price that was written with more than two digits after the point.
 9. No copy takes its printing from an edition of another year.
+10. A buyer is always told when a set's volumes differ in publisher, translator or language. If there's no room to say so, the set isn't listed.
 
 ## Other rules
 - An unknown field, a value of the wrong form or an id that's used twice stops the whole run, since a misspelled field could hide a fault. Copies and sets can't share an id. An id can't have a space or an invisible character, and two that differ only in how an accent was typed count as one used twice.

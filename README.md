@@ -25,6 +25,11 @@ See [example/stock.json](example/stock.json). It has three lists, and every entr
   - `note`. It's left out where there's no room, so faults belong in `defects`.
 - **`sets`** have a `price`. A set's copies are volumes of one work: they have the same authors and `volume_count`, and their editions have the same title. A set inherits the details that all its copies agree on, and may override any but `volume_count`. If they agree on a `year` and the set's own differs, it doesn't inherit their `printing`. Its grade is its worst copy's.
 
+If two of a set's copies have different publishers, translators or languages, as inherited, its faults end with `Ciltlerin yayınevi farklı.`, `Ciltlerin çevirmeni farklı.` and `Ciltlerin dili farklı.`, whichever apply. The catalog shows them, and an outlet with no room for them doesn't get the set. The set's own details can't remove them, and they don't change its title or grade. This has limits:
+- Texts are compared exactly, once their spaces and accents are tidied, so "Can" and "Can Yayınları" count as two publishers.
+- A copy that lacks the detail is passed over, so a mix that the seller didn't enter goes unmentioned.
+- Nothing else is compared. Volumes of different years, printings or bindings make a plain set.
+
 ## The outlets
 See [example/outlets.json](example/outlets.json). Each outlet has:
 
@@ -49,7 +54,7 @@ Proved, for every feed:
 - **A listing is of what the seller described.** It's of one copy, or of all the copies that name a set and no others, at the seller's price. The rules below are about the grades, defects and volumes that the seller gave those copies.
 - **No grade is improved.** A listing's grade is on the outlet's scale, and promises no more than any of its copies has.
 - **No missing volume is overlooked.** A work has the highest `volume_count` that the copy, its edition or its set gives, or one volume if none does and the copy names none. No copy is offered alone with a lower count than another in its set, or as a whole work when another there has a further volume. Copies outside its set aren't consulted. A set's copies have the same authors and their editions the same title, which is all that tells works apart.
-- **Every fault is disclosed.** A title ends with the warning whenever pages or volumes are missing. A description starts with sentences that name exactly the missing volumes, and each defect with its detail and, among several copies, its volume.
+- **Every fault is disclosed.** A title ends with the warning whenever pages or volumes are missing. A description starts with sentences that name exactly the missing volumes, and each defect with its detail and, among several copies, its volume. They also say so whenever two of a set's copies differ in publisher, translator or language.
 - **No printing comes from another year.** A listing's printing is the one that its seller gave it, or else that of an edition which isn't of another year. A set that gives none has one only if all its copies have it, and they aren't all of one year that differs from the set's.
 - **A title fits its limit in whole words.** Each word is whole, or is its entry in the list of abbreviations, an author's initial or `…`. The title starts with the first word of the book's own, or its abbreviation, and gives its volumes, which it calls a "Takım" only if none is missing. "İmzalı" is added only if the author signed one of its copies, and "1. Baskı" only if its `printing`, as inherited, is 1.
 - **A change of case keeps every letter.** A dotted İ or i stays dotted, and a dotless I or ı stays dotless.
@@ -60,6 +65,7 @@ Only tested:
 - reading the files and tidying their text, and writing the feeds, held-back.csv and the catalog's page, with its headings, grades and faults;
 - a listing's seller, and inheriting its title, authors and other details, including that a printing is inherited where it should be;
 - that what can be sold is for sale, that what an outlet can take is listed, and the reason that's given otherwise;
+- the order of the faults, and that a set whose volumes match isn't said to be mixed;
 - that a set has one seller, and no offer has a volume twice;
 - which words and sentences are preferred when room is short, that a title's words keep their order and `…` marks those that it lost, and that a surname never becomes an initial;
 - which letters get capitals, and the catalog's ties;

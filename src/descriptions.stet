@@ -79,7 +79,7 @@ pub fn disclosure(offer: Offer) -> Text {
   faults(offer).join(" ")
 }
 
-// A sentence for each fault, with whatever is missing first.
+// A sentence for each fault, with whatever is missing first and a set's mismatches last.
 pub fn faults(offer: Offer) -> List<Text> {
   claim tell_all(result, offer)
 
@@ -88,6 +88,7 @@ pub fn faults(offer: Offer) -> List<Text> {
   sentences
     + defect_sentences(offer, of_missing_pages: true)
     + defect_sentences(offer, of_missing_pages: false)
+    + offer.mismatches.map(mismatch => "{mismatch.sentence}")
 }
 
 fn defect_sentences(offer: Offer, of_missing_pages: Bool) -> List<Text> {

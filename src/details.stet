@@ -74,6 +74,38 @@ pub fn in_common(volumes: [Details]) -> Details {
   }
 }
 
+// A volume that lacks a detail is passed over.
+pub fn mismatches(volumes: [Details]) -> List<Mismatch> {
+  claim every kind: Mismatch { result.has(kind) or agree_on(volumes, kind) }
+
+  Mismatch.all.filter(kind => differ_in(volumes, kind))
+}
+
+fn differ_in(volumes: [Details], kind: Mismatch) -> Bool {
+  claim result or agree_on(volumes, kind)
+
+  stated = volumes.filter_map(volume => volume.text_of(kind))
+  stated.any(text => text != stated[0])
+}
+
+pub spec fn agree_on(volumes: [Details], kind: Mismatch) -> Bool {
+  every one in volumes {
+    every other in volumes {
+      one.text_of(kind) is none
+        or other.text_of(kind) is none
+        or one.text_of(kind) == other.text_of(kind)
+    }
+  }
+}
+
+pub fn Details.text_of(self, kind: Mismatch) -> Line? {
+  match kind {
+    :publisher => @publisher
+    :translator => @translator
+    :language => @language
+  }
+}
+
 fn agreed<T: Equal + Copy>(values: [T?]) -> T? {
   first = try values.first()
   if values.all(value => value == first) { first } else { none }

@@ -208,6 +208,11 @@ spec fn are_inherited(known: Details, book: Book, stock: Stock) -> Bool {
     and every year: Int {
       if is_of_year(book, year, stock) { known.year is some(given) and given == year }
     }
+    and every kind: Mismatch {
+      every text: Line {
+        if has_detail(book, kind, text, stock) { known.text_of(kind) == text }
+      }
+    }
 }
 
 // The copy has this publisher, translator or language, of its own or from its edition.
@@ -351,6 +356,16 @@ fn Index.details_of_set(self, set: BookSet, books: [Book]) -> Details {
   set.details.value.inherit(details.in_common(books.map(book => @details_of(book))))
 }
 
+fn Index.mismatches_of(self, books: [Book]) -> List<Mismatch> {
+  claim every stock: Stock {
+    every kind: Mismatch {
+      if @is_of(stock) { result.has(kind) or all_match(books, kind, stock) }
+    }
+  }
+
+  details.mismatches(books.map(book => @details_of(book)))
+}
+
 // The edition's title comes first, since the copy's own may be that of one volume.
 fn Index.work_of(self, book: Book) -> Work {
   known = @details_of(book)
@@ -475,7 +490,9 @@ fn Index.offer_together(self, set: BookSet, books: [Book], known: Details) -> Of
   claim if succeeds { result.details == known }
 
   claim every stock: Stock {
-    if succeeds and @is_of(stock) { result.is_one_work(stock) }
+    if succeeds and @is_of(stock) {
+      result.is_one_work(stock) and result.has_all_mismatches(stock)
+    }
   }
 
   if books.is_empty() { fail Problem.empty_set }
@@ -499,8 +516,25 @@ fn Index.offer_together(self, set: BookSet, books: [Book], known: Details) -> Of
 
   check_no_repeats(books.flat_map(book => book.volumes))
   title = known.title else fail Problem.no_title
+  mismatches = @mismatches_of(books)
   in_order = books.sorted_by(book => book.volumes.min() else panic("a checked copy has a volume"))
-  Offer { id: set.id, title, details: known, price: set.price, books: in_order, volume_count }
+  prove every stock: Stock {
+    every book in in_order {
+      if @is_of(stock) {
+        is_part_of(book, work, stock) and is_volume_count(volume_count, book, stock)
+      }
+    }
+  }
+
+  Offer {
+    id: set.id,
+    title,
+    details: known,
+    price: set.price,
+    books: in_order,
+    volume_count,
+    mismatches,
+  }
 }
 
 fn Index.check_copy(self, book: Book) {
