@@ -263,3 +263,16 @@ test "two languages make a mixed set, but two years or one translator don't" wit
     expect column("tam", "description") == ["Savaş ve Barış.", "Ciltlerin dili farklı."]
   })
 }
+
+test "a book about skin care isn't called C. Bakımı" with scenarios {
+  with_example(() => {
+    edition = `{"id": "e", "title": "Cilt Bakımı ve Takım Çalışması", "authors": ["Ayşe Yılmaz"]}`
+    both = [outlet("pazar", `"title": 42`), outlet("dar", `"title": 5`)]
+    expect run_on(edition, [book("K1", "e", `"price": 90`)], "", both) == CommandResult {
+      stdout: "pazar: 1 listing; 0 copies and 0 sets held back\n"
+        + "dar: 0 listings; 1 copy and 0 sets held back\n",
+    }
+
+    expect column("pazar", "title") == ["Cilt Bakımı ve Takım Çalışması - A. Yılmaz"]
+  })
+}
