@@ -1,4 +1,5 @@
 import ./helpers { book, line, offer_of, outlet_with }
+import ./turkish
 
 fn novel(fields: Str = "", grade: Str = "very_good") -> Offer {
   offer_of([book("k", "novel", `"price": 450.5` + fields, grade)])
@@ -78,4 +79,48 @@ test "two translators aren't abbreviated into one person" {
   translated = novel(`, "translator": "Sabahattin Eyüboğlu, Azra Erhat"`)
   expect list(translated, outlet_with(`"title": 80, "translator": 25`)).translator
     == "S. Eyüboğlu, A. Erhat"
+}
+
+table TradeWord | text: Str {
+  skin          | "Cilt"
+  team          | "takım"
+  pressure      | "BASKI"
+  with_comma    | "Cilt,"
+  in_brackets   | "(Ağır Baskı)"
+}
+
+test "C., Tk. and Bs. are only for the volume and the printing that the program adds" (
+  own: [TradeWord; 4],
+  is_set: Bool,
+  case: turkish.Case,
+) {
+  [first, second, subtitle, publisher] = own.map(word => word.text) else panic("there are four")
+  fields = "\"title\": \"{first} {second}\", \"subtitle\": \"{subtitle}\", \"printing\": 1, "
+    + "\"publisher\": \"{publisher} Yayınları\", \"authors\": [], \"price\": 1, "
+    + if is_set { `"set": "s", "volumes": [1, 2, 3, 4]` } else { `"volumes": [4]` }
+  offer = offer_of([book("k", "saga", fields)])
+
+  var added = Set<Text>()
+  for max in 1..100 {
+    limits = "\"title\": {max}, \"publisher\": {max}"
+    listing = list(offer, outlet_with(limits, ", \"title_case\": \"{case.name}\"")) catch _ {
+      continue
+    }
+
+    var rest = turkish.lower("{listing.title} {listing.publisher else ""}")
+    for label in ["4 c. tk.", "4. c.", "1. bs."] {
+      if rest.contains(label) { added.add(label) }
+      rest = rest.replace(label, "")
+    }
+
+    expect not ["c.", "tk.", "bs."].any(short => rest.contains(short))
+  }
+
+  expect added == Set.of([if is_set { "4 c. tk." } else { "4. c." }, "1. bs."])
+}
+
+test "a publisher's field has its own abbreviations, and not the volume's" {
+  offer = novel(`, "publisher": "Cilt Yayınları"`)
+  expect list(offer, outlet_with(`"title": 80, "publisher": 9`)).publisher == "Cilt Yay."
+  expect list(offer, outlet_with(`"title": 80, "publisher": 8`)).publisher is none
 }
