@@ -6,7 +6,6 @@
 - **What makes two volumes parts of one work?** The stock has no id for a work. For now they need the same authors, and editions with the same title (a copy's own title counts only if its edition has none). So a series whose volumes have their own titles needs one edition for the series, and one whose volumes name different authors can't be a set. They're compared exactly, so editions called "İnce Memed" and "İNCE MEMED" can't either.
 - **Should a copy's `volume_count` bind the other copies of its edition?** For now only those in its set, so that one seller's slip can't hold back another's books. So if an edition has no count, a copy that names no volume is listed as whole, even beside one that says it's volume 2 of 4. The alternative is to require a count on every edition.
 - **May one outlet have a set while another has its volumes?** The spec's rule is about one feed, so yes, but only if the seller gave those volumes prices of their own.
-- **Should the book's own title use the trade's abbreviations?** For now it uses all of them, so where room is short "Cilt Bakımı" (skin care) becomes "C. Bakımı". The alternative is to keep "C.", "Tk." and "Bs." for the volume and the printing.
 - **Can an author be an institution?** For now nothing tells one from a person, so where room is short "Türk Dil Kurumu" becomes "T. D. Kurumu".
 - **Should title case put a capital after a hyphen?** For now it doesn't, which is right for "Tarih-i Cevdet", but turns "TÜRKÇE-İNGİLİZCE" into "Türkçe-ingilizce".
 

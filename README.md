@@ -46,6 +46,8 @@ A title always has its volume, and ends with a warning such as `(EKSİK SAYFA)` 
     Saatleri Ayarlama Enstitüsü - Ahmet Hamdi Tanpınar - İmzalı - 1. Baskı - Remzi Kitabevi - 1961
     Saatleri Ayarlama Enst. - A. H. Tanpınar - İmzalı
 
+"C.", "Tk." and "Bs." are only used in the volume and the printing that the program adds, so "Cilt Bakımı" stays whole.
+
 ## What's proved, and what's tested
 The proofs start from the stock and the outlets as they've been read. They end at the rows that the command hands over to be written as CSV, JSON or HTML. `Feed.is_true_to`, in [src/feeds.stet](src/feeds.stet), is the place to start reading them.
 
@@ -68,6 +70,7 @@ Only tested:
 - the order of the faults, and that a set whose volumes match isn't said to be mixed;
 - that a set has one seller, and no offer has a volume twice;
 - which words and sentences are preferred when room is short, that a title's words keep their order and `…` marks those that it lost, and that a surname never becomes an initial;
+- that "C.", "Tk." and "Bs." don't replace a seller's own words;
 - which letters get capitals, and the catalog's ties;
 - categories, required fields, and the limits of a listing's fields other than its title.
 

@@ -27,6 +27,10 @@ const short_forms: Map<Text, Text> = Map.of_pairs([
   ("yüzyıl", "Yy."),
 ])
 
+// These are only shortened in a label, which is the volume or the printing that the program adds.
+// In a seller's text they may mean something else, as "Cilt Bakımı" means skin care.
+const label_words: List<Text> = ["baskı", "cilt", "takım"]
+
 // Each short form has its word's first letter, some of the others in order, and a period. Letters
 // are compared by Turkish rules, so "Imp." won't do for "imparatorluğu".
 const are_all_contractions = short_forms.all((word, short) => is_contraction(short, word))
@@ -60,11 +64,14 @@ pub spec fn is_initial_of(text: [u8], word: [u8]) -> Bool {
 
 // Returns the word itself if it has no abbreviation. One with a suffix, as in "Enstitüsü'nün", has
 // none.
-pub fn of_word(word: Str) -> Text {
+pub fn of_word(word: Str, is_in_label: Bool = false) -> Text {
   claim stands_for(result, word)
 
   stem = word.trim_end_chars(punctuation)
-  short = short_forms.get(turkish.lower(stem)) else return word
+  entry = turkish.lower(stem)
+  short = short_forms.get(entry) else return word
+  if label_words.has(entry) and not is_in_label { return word }
+
   cased = if stem == turkish.upper(stem) { turkish.upper(short) } else { short }
   cased + word[stem.size..]
 }

@@ -56,7 +56,8 @@ test "each person keeps their surname, however they're listed" (
 test "every abbreviation is shorter than its word, and can be found" {
   for word, short in short_forms {
     expect short.size < word.size and short.char_count() < word.char_count()
-    expect of_word(word) == short
+    expect of_word(word, is_in_label: true) == short
+    expect of_word(word) == if ["C.", "Tk.", "Bs."].has(short) { word } else { short }
   }
 }
 

@@ -171,7 +171,9 @@ pub fn volume_label(offer: Offer) -> Text {
 fn words(part: Part, text: Str) -> List<Word> {
   claim are_words_of(result, part, text)
 
-  text.words().map(word => Word { part, full: word, short: abbreviations.of_word(word) })
+  is_in_label = part is :volume | :first_printing
+  text.words()
+    .map(word => Word { part, full: word, short: abbreviations.of_word(word, is_in_label) })
 }
 
 fn author_words(authors: [Text]) -> List<Word> {
