@@ -276,3 +276,24 @@ test "a book about skin care isn't called C. Bakımı" with scenarios {
     expect column("pazar", "title") == ["Cilt Bakımı ve Takım Çalışması - A. Yılmaz"]
   })
 }
+
+test "Türk Dil Kurumu isn't given initials, as a person is" with scenarios {
+  with_example(() => {
+    editions = `
+      {"id": "e", "title": "Yazım Kılavuzu", "authors": ["Türk Dil Kurumu"]},
+      {"id": "f", "title": "Huzur", "authors": ["Ahmet Hamdi Tanpınar"]}
+      `
+    copies = [book("K1", "e", `"price": 90`), book("K2", "f", `"price": 90`)]
+    both = [
+      outlet("pazar", `"title": 30`),
+      outlet("dar", `"title": 80, "author": 14`, `, "required": ["author"]`),
+    ]
+    expect run_on(editions, copies, "", both) == CommandResult {
+      stdout: "pazar: 2 listings; 0 copies and 0 sets held back\n"
+        + "dar: 1 listing; 1 copy and 0 sets held back\n",
+    }
+
+    expect column("pazar", "title") == ["Yazım Kılavuzu", "Huzur - Ahmet Hamdi Tanpınar"]
+    expect column("dar", "author") == ["A. H. Tanpınar"]
+  })
+}
