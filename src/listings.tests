@@ -124,3 +124,41 @@ test "a publisher's field has its own abbreviations, and not the volume's" {
   expect list(offer, outlet_with(`"title": 80, "publisher": 9`)).publisher == "Cilt Yay."
   expect list(offer, outlet_with(`"title": 80, "publisher": 8`)).publisher is none
 }
+
+const institutions: List<Text> = [
+  "Türk Dil Kurumu",
+  "Millî Eğitim Bakanlığı",
+  "Diyanet İşleri Başkanlığı",
+  "Vakıflar Genel Müdürlüğü",
+  "Boğaziçi Üniversitesi",
+  "Devlet İstatistik Enstitüsü",
+  "İzmir Büyükşehir Belediyesi",
+  "Tarih Vakfı",
+  "Dil Derneği",
+  "Türk Tarih kurumu",
+  "Türk Dil Kurumu.",
+  "Kurul (Tarih Vakfı)",
+]
+
+test "at every limit, an institution is shown whole or not at all, and a person beside it has initials" {
+  name = each(turkish.Case.all).apply(each(institutions))
+  outlet_case = each(turkish.Case.all)
+  (authors, short) = if each(true, false) {
+    ([name, "Azra Erhat"], "{name}, A. Erhat")
+  } else {
+    (["Azra Erhat", name], "A. Erhat, {name}")
+  }
+
+  fields = "\"price\": 1, \"title\": \"Rehber\", \"category\": \"Edebiyat\", "
+    + "\"authors\": {json.encode(authors)}, \"translator\": \"{name}\""
+  offer = offer_of([book("k", "blank", fields)])
+  for max in 6..60 {
+    limits = "\"title\": {max}, \"author\": {max}, \"translator\": {max}"
+    listing = list(offer, outlet_with(limits, ", \"title_case\": \"{outlet_case.name}\""))
+    forms = [authors.join(", "), short]
+    title = forms.map(form => "Rehber - {form}").first_where(form => form.char_count() <= max)
+    expect turkish.lower(listing.title) == turkish.lower(title else "Rehber")
+    expect listing.author == forms.first_where(form => form.char_count() <= max)
+    expect listing.translator == [name].first_where(form => form.char_count() <= max)
+  }
+}
