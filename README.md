@@ -48,6 +48,8 @@ A title always has its volume, and ends with a warning such as `(EKSİK SAYFA)` 
 
 "C.", "Tk." and "Bs." are only used in the volume and the printing that the program adds, so "Cilt Bakımı" stays whole.
 
+An author or translator is shown whole or not at all, in the title and in its own field, if its last word is Kurumu, Bakanlığı, Başkanlığı, Müdürlüğü, Üniversitesi, Enstitüsü, Belediyesi, Vakfı or Derneği, in any case by Turkish rules. Nothing else tells an institution from a person. So "Türk Hava Yolları" can still become "T. H. Yolları", and "Türk Dil Kurumu (haz.)" can become "T. D. Kurumu (haz.)". Only the last word of the whole text counts, even if it names several translators.
+
 ## What's proved, and what's tested
 The proofs start from the stock and the outlets as they've been read. They end at the rows that the command hands over to be written as CSV, JSON or HTML. `Feed.is_true_to`, in [src/feeds.stet](src/feeds.stet), is the place to start reading them.
 
@@ -69,7 +71,7 @@ Only tested:
 - that what can be sold is for sale, that what an outlet can take is listed, and the reason that's given otherwise;
 - the order of the faults, and that a set whose volumes match isn't said to be mixed;
 - that a set has one seller, and no offer has a volume twice;
-- which words and sentences are preferred when room is short, that a title's words keep their order and `…` marks those that it lost, and that a surname never becomes an initial;
+- which words and sentences are preferred when room is short, that a title's words keep their order and `…` marks those that it lost, and that neither a surname nor a word of an institution becomes an initial;
 - that "C.", "Tk." and "Bs." don't replace a seller's own words;
 - which letters get capitals, and the catalog's ties;
 - categories, required fields, and the limits of a listing's fields other than its title.

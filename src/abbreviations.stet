@@ -79,7 +79,7 @@ pub fn of_word(word: Str, is_in_label: Bool = false) -> Text {
 const punctuation = ascii_set(",;:)")
 
 // Returns each word of a name beside its short form, which for a given name is its initial. The
-// text may name several people.
+// text may name several people. An institution has no given names.
 pub fn of_name(name: Str) -> List<(Text, Text)> {
   claim every (word, short) in result {
     name.word_list().has(word) and (short == word or is_initial_of(short, word))
@@ -88,13 +88,24 @@ pub fn of_name(name: Str) -> List<(Text, Text)> {
   claim if result.last() is some((surname, short)) { short == surname }
 
   words = name.words().list()
+  is_institution = words.last() is some(last) and ends_institution(last)
   var forms = List<(Text, Text)>()
   for at, word in words {
-    is_given_name = words.get(at + 1) is some(next) and continues_name(next)
+    is_given_name = not is_institution and words.get(at + 1) is some(next) and continues_name(next)
     forms.push((word, if is_given_name { initial(word) } else { word }))
   }
 
   forms
+}
+
+const institution_endings: List<Text> = [
+  "kurumu", "bakanlığı", "başkanlığı", "müdürlüğü", "üniversitesi", "enstitüsü", "belediyesi",
+  "vakfı", "derneği",
+]
+
+// Punctuation is ignored, since in a title a comma follows each author but the last.
+fn ends_institution(word: Str) -> Bool {
+  institution_endings.has(turkish.lower(unicode.trim_where(word, c => not unicode.is_letter(c))))
 }
 
 const words_after_surnames: List<Text> = ["ve", "ile", "and", "et", "und", "vd", "jr", "sr"]

@@ -70,3 +70,8 @@ test is_contraction {
   "Bks.", "baskı"         => false
   ".", "baskı"            => false
 }
+
+test "only the last word makes an institution" {
+  expect of_name("Kurumu Bilen Adam").map(forms => forms.1) == ["K.", "B.", "Adam"]
+  expect of_name("Ayşe Kurumuş").map(forms => forms.1) == ["A.", "Kurumuş"]
+}
