@@ -297,3 +297,24 @@ test "Türk Dil Kurumu isn't given initials, as a person is" with scenarios {
     expect column("dar", "author") == ["A. H. Tanpınar"]
   })
 }
+
+test "title case doesn't garble TÜRKÇE-İNGİLİZCE or XLII" with scenarios {
+  with_example(() => {
+    editions = `
+      {"id": "e1", "title": "TÜRKÇE-İNGİLİZCE"}, {"id": "e2", "title": "KİTAB-ÜL HİYEL"},
+      {"id": "e3", "title": "TARİH-İ CEVDET"}, {"id": "e4", "title": "BELLETEN XLII"}
+      `
+    copies = [1, 2, 3, 4].map(number => book("K{number}", "e{number}", `"price": 90`))
+    both = [
+      outlet("pazar", fields: `, "title_case": "title"`),
+      outlet("dar", `"unit": "bytes", "title": 18`, `, "title_case": "title"`),
+    ]
+    expect run_on(editions, copies, "", both) == CommandResult {
+      stdout: "pazar: 4 listings; 0 copies and 0 sets held back\n"
+        + "dar: 3 listings; 1 copy and 0 sets held back\n",
+    }
+
+    expect column("pazar", "title")
+      == ["Türkçe-İngilizce", "Kitab-ül Hiyel", "Tarih-i Cevdet", "Belleten XLII"]
+  })
+}
