@@ -30,6 +30,44 @@ test "a title that's rightly cased stays so, and comes back from capitals" {
   }
 }
 
+test "every numeral up to 89 comes back from capitals" {
+  for tens in ["", "X", "XX", "XXX", "XL", "L", "LX", "LXX", "LXXX"] {
+    for ones in ["", "I", "II", "III", "IV", "V", "VI", "VII", "VIII", "IX"] {
+      numeral = tens + ones
+      if numeral.is_empty() { continue }
+      for title in ["Belleten {numeral}", "({numeral}.Cilt)", "{numeral}-I", "X-{numeral}'lı"] {
+        expect Case.title.apply(upper(title)) == title
+      }
+    }
+  }
+}
+
+// What may follow a hyphen, in the case that it's due.
+table Link                      | text: Str {
+  one_letter                    | "i"
+  two_letters                   | "ül"
+  two_and_suffix                | "ül'ün"
+  two_and_letterlike_apostrophe | "ülʼün"
+  two_and_digit                 | "ab1"
+  three_letters                 | "Işk"
+  conjunction                   | "İle"
+  long                          | "İngilizce"
+  long_and_suffix               | "Şam'ın"
+  number                        | "1950ler"
+  numeral                       | "XLII"
+  acronym                       | "TBMM"
+}
+
+test "after a hyphen, three letters or more start with a capital" (links: List<Link>) {
+  hyphen = each("-", "\u{2010}", "\u{2011}")
+  title = "Türkçe" + links.map(link => hyphen + link.text).join("") + " Sözlük"
+  expect Case.title.apply(upper(title)) == title
+}
+
+test "a hyphen changes nothing in a text that has small letters" {
+  expect Case.title.apply("türkçe-ingilizce sözlük") == "Türkçe-ingilizce Sözlük"
+}
+
 table Letter      | text: Str | dots: Str {
   small_dotted    | "i"       | "dotted"
   capital_dotted  | "İ"       | "dotted"
