@@ -6,7 +6,6 @@
 - **What makes two volumes parts of one work?** The stock has no id for a work. For now they need the same authors, and editions with the same title (a copy's own title counts only if its edition has none). So a series whose volumes have their own titles needs one edition for the series, and one whose volumes name different authors can't be a set. They're compared exactly, so editions called "İnce Memed" and "İNCE MEMED" can't either.
 - **Should a copy's `volume_count` bind the other copies of its edition?** For now only those in its set, so that one seller's slip can't hold back another's books. So if an edition has no count, a copy that names no volume is listed as whole, even beside one that says it's volume 2 of 4. The alternative is to require a count on every edition.
 - **May one outlet have a set while another has its volumes?** The spec's rule is about one feed, so yes, but only if the seller gave those volumes prices of their own.
-- **Should title case put a capital after a hyphen?** For now it doesn't, which is right for "Tarih-i Cevdet", but turns "TÜRKÇE-İNGİLİZCE" into "Türkçe-ingilizce".
 
 ## Rules that must always hold
 1. No outlet shows my copy in a better grade than I gave it, or my set in a better grade than its worst volume.
@@ -34,10 +33,11 @@
 - Categories match in any case, by Turkish rules.
 - An author, translator or publisher that's too long for its field is abbreviated. If it still doesn't fit, it's left out, or the copy is held back if the field is required.
 - Only given names become initials. A word stays whole if it ends a person's name, as it does before a comma, "ve" or "(haz.)", or if it has punctuation, as "Jean-Paul" does.
+- In a name, only a numeral of I, V and X keeps the word before it whole, as in "Henry VIII". An L doesn't, so "Samuel L Jackson" can become "S. L Jackson".
 - Punctuation around an institution's last word is ignored, so "Türk Dil Kurumu." stays whole too.
 - After the faults, a description has whichever whole sentences fit: signatures, the full title, the authors, the edition's details, and then the seller's note.
 - A set's title says "İmzalı" if its author signed any volume, and the description says which if it has room.
-- Title case lowers capitals only in a text that's all capitals, and then spares Roman numerals of I, V and X, and words without vowels, apart from honorifics such as "Dr." and "Hz.". It lowers conjunctions and particles such as "ve" and "mi" in any text, unless they come first.
+- Title case lowers capitals only in a text that's all capitals, and then spares Roman numerals of I, V, X and L, and words without vowels, apart from honorifics such as "Dr." and "Hz.". It lowers conjunctions and particles such as "ve" and "mi" in any text, unless they come first.
 - Text is put in Unicode's composed form, with single spaces. Marks that change its direction are dropped, and so are words that show nothing. A character is a code point.
 - The catalog sorts word by word, with numbers first and by value, even as "20.000" or in Ottoman digits. It ignores case, apostrophes and accents that don't make a Turkish letter, and files Œ as OE and ß as SS. Ties go by author, volume, subtitle and id.
 - A feed has sets first, and then single copies, in the stock's order. It's for programs, so its cells aren't altered to stop a spreadsheet's formulas, as held-back.csv's are.

@@ -50,6 +50,10 @@ A title always has its volume, and ends with a warning such as `(EKSİK SAYFA)` 
 
 An author or translator is shown whole or not at all, in the title and in its own field, if its last word is Kurumu, Bakanlığı, Başkanlığı, Müdürlüğü, Üniversitesi, Enstitüsü, Belediyesi, Vakfı or Derneği, in any case by Turkish rules. Nothing else tells an institution from a person. So "Türk Hava Yolları" can still become "T. H. Yolları", and "Türk Dil Kurumu (haz.)" can become "T. D. Kurumu (haz.)". Only the last word of the whole text counts, even if it names several translators.
 
+Title case lowers capitals only in a text that's all capitals. There, three or more letters after a hyphen start with a capital, and a word of just I, V, X and L stays as a Roman numeral: "Türkçe-İngilizce", "Kitab-ül Hiyel", "Belleten XLII". It goes by the letters and not their meaning, so it has limits:
+- After a hyphen, a long suffix gets a capital, as in "1950-Ler", and a short word doesn't, as in "Kuzey-su". A dash isn't a hyphen.
+- C, D and M don't count, so "XCII" becomes "Xcıı". Nor is a numeral checked, so "ILI" stays in capitals.
+
 ## What's proved, and what's tested
 The proofs start from the stock and the outlets as they've been read. They end at the rows that the command hands over to be written as CSV, JSON or HTML. `Feed.is_true_to`, in [src/feeds.stet](src/feeds.stet), is the place to start reading them.
 

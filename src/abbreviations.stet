@@ -113,7 +113,9 @@ const words_after_surnames: List<Text> = ["ve", "ile", "and", "et", "und", "vd",
 // A word such as "ve", "&", "(haz.)" or "VIII" shows that the one before it ends a name.
 fn continues_name(word: Str) -> Bool {
   (letters, rest) = unicode.split_prefix_where(word, c => unicode.is_letter(c))
-  is_numeral = turkish.is_roman_numeral(letters) and not rest.starts_with(".")
+
+  // A ruler's number needs no L, which in a name is likelier to be an initial or part of "LIV".
+  is_numeral = letters.chars.all(c => c is 'I' | 'V' | 'X') and not rest.starts_with(".")
   not (letters.is_empty() or is_numeral or words_after_surnames.has(turkish.lower(letters)))
 }
 

@@ -53,6 +53,11 @@ test "each person keeps their surname, however they're listed" (
   expect turkish.lower(short) == turkish.lower(shortest)
 }
 
+test "an L in a name isn't a numeral" {
+  expect of_name("Samuel L Jackson").map(forms => forms.1) == ["S.", "L", "Jackson"]
+  expect of_name("LIV ULLMANN").map(forms => forms.1) == ["L.", "ULLMANN"]
+}
+
 test "every abbreviation is shorter than its word, and can be found" {
   for word, short in short_forms {
     expect short.size < word.size and short.char_count() < word.char_count()

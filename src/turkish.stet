@@ -176,8 +176,9 @@ fn lower_except(word: Str, is_kept: [Bool]) -> Text {
   changed
 }
 
-// Says for each character whether it's in a numeral or an acronym. Either may have a suffix, and
-// punctuation may join a numeral to another word, as in "II.ABDÜLHAMİD".
+// Says for each character whether it starts a word after a hyphen, or is in a numeral or an
+// acronym. Those may have a suffix, and punctuation may join a numeral to a word, as in
+// "II.ABDÜLHAMİD".
 fn kept_capitals(word: Str) -> List<Bool> {
   pieces = word.char_list()
     .chunks_by(c => unicode.is_punctuation_or_symbol(c))
@@ -190,10 +191,20 @@ fn kept_capitals(word: Str) -> List<Bool> {
       and (pieces[at - 1].chars.any(c => is_apostrophe(c))
         or piece == "I" and pieces[at - 1] == "-" and not is_roman_numeral(pieces[at - 2]))
     is_kept = not is_suffix and (is_roman_numeral(piece) or is_acronym(lower(piece)))
-    kept.grow_by(piece.char_count(), is_kept)
+    kept.push(is_kept or at >= 1 and is_hyphenated_word(pieces[at - 1], piece))
+    kept.grow_by(piece.char_count() - 1, is_kept)
   }
 
   kept
+}
+
+// Fewer than three letters after a hyphen are a suffix or an article, as in "Kitab-ül Hiyel".
+fn is_hyphenated_word(before: Str, piece: Str) -> Bool {
+  if not ["-", "\u{2010}", "\u{2011}"].any(hyphen => before.ends_with(hyphen)) { return false }
+
+  (letters, _) =
+    unicode.split_prefix_where(piece, c => unicode.is_letter(c) and not is_apostrophe(c))
+  letters.char_count() >= 3
 }
 
 // Keyboards and old texts give it many shapes.
@@ -207,9 +218,9 @@ fn is_acronym(small: Str) -> Bool {
     and not small.chars.any(c => "aâeıiîoöuûü".chars.any(vowel => vowel == c))
 }
 
-// Only I, V and X count, since they cover sultans and centuries, and spell no Turkish word.
-pub fn is_roman_numeral(word: Str) -> Bool {
-  word.chars.all(c => c is 'I' | 'V' | 'X' or not unicode.is_letter(c))
+// C, D and M don't count, since with them a word such as "ILIM" would pass for a numeral.
+fn is_roman_numeral(word: Str) -> Bool {
+  word.chars.all(c => c is 'I' | 'V' | 'X' | 'L' or not unicode.is_letter(c))
 }
 
 // A suffix after an apostrophe or a number stays small, as in "İzmir'in" and "1950'ler".
