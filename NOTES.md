@@ -1,11 +1,8 @@
 # Notes
 
 ## Open questions
-- **Should foreign words get Turkish case rules?** The spec says that dotted and dotless I survive, with no exception, and nothing tells a foreign word from a Turkish one. So an outlet that wants capitals gets "OLİVER TWİST".
-- **Can a set be a bundle of unrelated books?** For now it's the volumes of one work or numbered series, so that its missing volumes can be worked out.
-- **What makes two volumes parts of one work?** The stock has no id for a work. For now they need the same authors, and editions with the same title (a copy's own title counts only if its edition has none). So a series whose volumes have their own titles needs one edition for the series, and one whose volumes name different authors can't be a set. They're compared exactly, so editions called "İnce Memed" and "İNCE MEMED" can't either.
-- **Should a copy's `volume_count` bind the other copies of its edition?** For now only those in its set, so that one seller's slip can't hold back another's books. So if an edition has no count, a copy that names no volume is listed as whole, even beside one that says it's volume 2 of 4. The alternative is to require a count on every edition.
-- **May one outlet have a set while another has its volumes?** The spec's rule is about one feed, so yes, but only if the seller gave those volumes prices of their own.
+- **Should a set with its own `year` inherit a printing from volumes of several years?** For now it does, since there's no one year to inherit. So a set that says 1987, of first printings from 1955 and 1956, is titled "1. Baskı - 1987". The alternative is to leave the printing out unless one of its volumes has the set's year.
+- **Should an institution be recognized before the end of a text?** For now only the last word counts, so the translators "Türk Dil Kurumu, Azra Erhat" can become "T. D. Kurumu, A. Erhat". The alternative is to keep a text whole if it has such a word anywhere.
 
 ## Rules that must always hold
 1. No outlet shows my copy in a better grade than I gave it, or my set in a better grade than its worst volume.
@@ -23,10 +20,13 @@
 - An unknown field, a value of the wrong form or an id that's used twice stops the whole run, since a misspelled field could hide a fault. Copies and sets can't share an id. An id can't have a space or an invisible character, and two that differ only in how an accent was typed count as one used twice.
 - A price with more than two digits after the point is of the wrong form, even if they're zeros, it's in quotes or an exponent follows.
 - A copy that's well formed but makes no sense, such as one with an unknown edition, is only held back. So is its set. Neither is in the catalog.
-- A set's copies are of one work, and have one seller and the same `volume_count`, and no volume twice.
+- A set is one work, and never a bundle. Its copies have the same authors, and editions with exactly the same title, so "İnce Memed" and "İNCE MEMED" are two works. A copy's own title counts only if its edition has none.
+- A set's copies have one seller and the same `volume_count`, and no volume twice.
 - Where a set can be listed, it's preferred to its copies. Where it can't, its copies that have prices are offered alone. The catalog does the same.
+- One outlet may have a set while another has its priced volumes.
 - A volume that's sold alone is marked as missing the others.
 - A copy isn't sold alone if another in its set has a higher `volume_count`. Nor is it sold as a whole work if another in its set names a further volume.
+- A copy's `volume_count` binds only its own set. So if an edition has no count, a copy that names no volume is listed as whole, even if one outside its set says that it's volume 2 of 4.
 - Defects are disclosed, but don't lower the seller's grade.
 - A copy is held back from an outlet that has no grade low enough for it, or no category.
 - An outlet can't have two grades with the same label, or with the same `at_least`.
@@ -37,6 +37,7 @@
 - Punctuation around an institution's last word is ignored, so "Türk Dil Kurumu." stays whole too.
 - After the faults, a description has whichever whole sentences fit: signatures, the full title, the authors, the edition's details, and then the seller's note.
 - A set's title says "İmzalı" if its author signed any volume, and the description says which if it has room.
+- Foreign words get Turkish case, so an outlet that wants capitals gets "OLİVER TWİST".
 - Title case lowers capitals only in a text that's all capitals, and then spares Roman numerals of I, V, X and L, and words without vowels, apart from honorifics such as "Dr." and "Hz.". It lowers conjunctions and particles such as "ve" and "mi" in any text, unless they come first.
 - Text is put in Unicode's composed form, with single spaces. Marks that change its direction are dropped, and so are words that show nothing. A character is a code point.
 - The catalog sorts word by word, with numbers first and by value, even as "20.000" or in Ottoman digits. It ignores case, apostrophes and accents that don't make a Turkish letter, and files Œ as OE and ß as SS. Ties go by author, volume, subtitle and id.
