@@ -7,9 +7,11 @@ GRADES = ["poor", "fair", "good", "very_good", "like_new", "new"]
 GRADE_NAMES = ["Yıpranmış", "Orta", "İyi", "Çok İyi", "Yeni Gibi", "Yeni"]
 ALPHABET = "abcçdefgğhıijklmnoöpqrsştuüvwxyzавйно"
 WORDS = "Işık İnce Çile Ilık İlk Ödül Oyun Şiir Sır Üzüm Uzak Dağ Cam Gün Kırmızı Ansiklopedisi".split()
-WORDS += "Kâğıt Kağnı İzmir'in İzmirli Tarih-i Tarihçe Émile Walden Война “Çile” 9. 72. 1984 007".split()
+WORDS += "Kâğıt Kağnı İzmir'in İzmirli Tarih-i Tarihçe Émile Walden Война “Çile” 9. 72. 1984 007 Cilt Takım".split()
 LABELS = {"A": "like_new", "B": "good", "C": "fair"}
 LONG_FORMS = {"ANS.": "ANSİKLOPEDİSİ", "C.": "CİLT", "TK.": "TAKIM"}
+MISMATCHES = {"publisher": "Ciltlerin yayınevi farklı.", "translator": "Ciltlerin çevirmeni farklı.",
+              "language": "Ciltlerin dili farklı."}
 rng = random.Random(1)
 
 
@@ -25,7 +27,7 @@ editions, copies, sets = {}, {}, []
 for number in range(int(sys.argv[1]) if len(sys.argv) > 1 else 10_000):
     count = rng.choice([1, 1, 2, 5])
     edition = {"id": f"e{number}", "title": " ".join(rng.choices(WORDS, k=rng.randint(1, 9))),
-               "authors": ["İlhan Irmak"], "year": 1950, "volume_count": count}
+               "authors": ["İlhan Irmak"], "year": 1950, "printing": 2, "publisher": "Can", "volume_count": count}
     editions[edition["id"]] = edition
     present = rng.sample(range(1, count + 1), rng.randint(1, count))
     if count > 1:
@@ -38,6 +40,11 @@ for number in range(int(sys.argv[1]) if len(sys.argv) > 1 else 10_000):
             book["set"] = f"s{number}"
         if rng.random() < 0.8:
             book["price"] = 100
+        for detail in MISMATCHES:
+            if rng.random() < 0.1:
+                book[detail] = rng.choice(["Can", "Cem"])
+        if rng.random() < 0.1:
+            book["year"] = rng.choice([1950, 1987])
         # Some copies would pass for more of the work than they are.
         if rng.random() < 0.02:
             book["volume_count"] = volume
@@ -107,6 +114,10 @@ def check_disclosure(text, books):
     for kind, words in [("missing_pages", "Eksik sayfa"), ("foxing", "Sararma"), ("stains", "Leke")]:
         assert text.count(words) == defect_kinds(books).count(kind), (text, books)
 
+    for detail, sentence in MISMATCHES.items():
+        texts = {book.get(detail, editions[book["edition"]].get(detail)) for book in books} - {None}
+        assert (sentence in text) == (len(texts) > 1), (text, books)
+
     stated = re.match(r"Eksik cilt: ([-, 0-9]+) ", text)
     runs = [run.split("-") for run in stated[1].split(", ")] if stated else []
     assert {v for run in runs for v in range(int(run[0]), int(run[-1]) + 1)} == missing_volumes(books), (text, books)
@@ -118,6 +129,8 @@ def check_listing(row, outlet):
     edition, limits = editions[books[0]["edition"]], outlet["limits"]
     assert all(GRADES.index(LABELS[row["grade"]]) <= GRADES.index(book["grade"]) for book in books), row
 
+    assert bool(row.get("printing")) == all(book.get("year", 1950) == 1950 for book in books), row
+
     check_disclosure(row["description"], books)
     title, _, warning = row["title"].partition(" (EKSİK ")
     assert ("SAYFA" in warning) == ("missing_pages" in defect_kinds(books)), row
@@ -126,9 +139,12 @@ def check_listing(row, outlet):
     for field in ["title", "description"]:
         assert len(row[field].encode() if limits["unit"] == "bytes" else row[field]) <= limits[field], row
 
-    whole = f"{edition['title']} Ans. İlhan İ. Irmak 1950 Cilt C. Takım Tk. - …"
+    whole = f"{edition['title']} Ans. İlhan İ. Irmak Can Cem 1950 1987 Cilt C. Takım Tk. - …"
     allowed = (upper(whole) if outlet["title_case"] == "upper" else whole).split()
     assert all(word in allowed or re.fullmatch(r"\d(\.|/\d)?", word) for word in title.split()), row
+
+    # The volume's short forms don't replace the book's own words.
+    assert not re.search(r"\b(C|TK)\.", re.sub(r"\d\S* C\.( TK\.)?", "", upper(title))), row
 
     spelled_out = " ".join(LONG_FORMS.get(word, word) for word in upper(title).split())
     assert spelled_out.split()[0] == upper(edition["title"]).split()[0], row
