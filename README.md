@@ -63,20 +63,20 @@ Proved, for every feed:
 - **No grade is improved.** A listing's grade is on the outlet's scale, and promises no more than any of its copies has.
 - **No missing volume is overlooked.** A work has the highest `volume_count` that the copy, its edition or its set gives, or one volume if none does and the copy names none. No copy is offered alone with a lower count than another in its set, or as a whole work when another there has a further volume. Copies outside its set aren't consulted. A set's copies have the same authors and their editions the same title, which is all that tells works apart.
 - **Every fault is disclosed.** A title ends with the warning whenever pages or volumes are missing. A description starts with sentences that name exactly the missing volumes, and each defect with its detail and, among several copies, its volume. They also say so whenever two of a set's copies differ in publisher, translator or language.
-- **No printing comes from another year.** A listing's printing is the one that its seller gave it, or else that of an edition which isn't of another year. A set that gives none has one only if all its copies have it, and they aren't all of one year that differs from the set's.
+- **No printing comes from another year.** A listing's `printing` field is the one that its seller gave it, or else that of an edition which isn't of another year. A set that gives none has one only if all its copies have it, and they aren't all of one year that differs from the set's.
 - **A title fits its limit in whole words.** Each word is whole, or is its entry in the list of abbreviations, an author's initial or `…`. The title starts with the first word of the book's own, or its abbreviation, and gives its volumes, which it calls a "Takım" only if none is missing. "İmzalı" is added only if the author signed one of its copies, and "1. Baskı" only if its `printing`, as inherited, is 1.
 - **A change of case keeps every letter.** A dotted İ or i stays dotted, and a dotless I or ı stays dotless.
 
 Proved, for the catalog: it has each set that's for sale once, each copy that's for sale outside those sets once, and nothing else, in the order of the titles' sort keys. That the keys follow the Turkish alphabet is only tested, against a model.
 
 Only tested:
-- reading the files and tidying their text, and writing the feeds, held-back.csv and the catalog's page, with its headings, grades and faults;
+- reading the files, which includes refusing a price with a third digit after the point, tidying their text, and writing the feeds, held-back.csv and the catalog's page, with its headings, grades and faults;
 - a listing's seller, and inheriting its title, authors and other details, including that a printing is inherited where it should be;
 - that what can be sold is for sale, that what an outlet can take is listed, and the reason that's given otherwise;
-- the order of the faults, and that a set whose volumes match isn't said to be mixed;
+- the order of the faults, that a set whose volumes match isn't said to be mixed, and what a description says after its faults, such as the printing;
 - that a set has one seller, and no offer has a volume twice;
-- which words and sentences are preferred when room is short, that a title's words keep their order and `…` marks those that it lost, and that neither a surname nor a word of an institution becomes an initial;
-- that "C.", "Tk." and "Bs." don't replace a seller's own words;
+- which words and sentences are preferred when room is short, that a title's words keep their order and `…` marks those that it lost, and that a surname never becomes an initial;
+- that "C.", "Tk." and "Bs." don't replace a seller's own words, and that an institution is shown whole or not at all;
 - which letters get capitals, and the catalog's ties;
 - categories, required fields, and the limits of a listing's fields other than its title.
 

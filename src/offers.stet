@@ -203,6 +203,7 @@ spec fn is_printing_of_set(printing: Positive, own: Details, books: [Book], stoc
   }
 }
 
+// What the rules for printings and mismatches need to know of a copy's details, as inherited.
 spec fn are_inherited(known: Details, book: Book, stock: Stock) -> Bool {
   (if known.printing is some(printing) { is_of_printing(book, printing, stock) })
     and every year: Int {
