@@ -1,8 +1,7 @@
 # Notes
 
 ## Open questions
-- **Should a set with its own `year` inherit a printing from volumes of several years?** For now it does, since there's no one year to inherit. So a set that says 1987, of first printings from 1955 and 1956, is titled "1. Baskı - 1987". The alternative is to leave the printing out unless one of its volumes has the set's year.
-- **Should an institution be recognized before the end of a text?** For now only the last word counts, so the translators "Türk Dil Kurumu, Azra Erhat" can become "T. D. Kurumu, A. Erhat". The alternative is to keep a text whole if it has such a word anywhere.
+None.
 
 ## Rules that must always hold
 1. No outlet shows my copy in a better grade than I gave it, or my set in a better grade than its worst volume.
@@ -10,11 +9,14 @@
 3. A title is never longer than the outlet allows, no word in it is cut, and it keeps its first word and its volume.
 4. A change of case never turns a dotted İ or i into a dotless I or ı, or the other way round.
 5. No feed offers my copy twice, as it would if it were both alone and in a set. A set has all the copies that name it.
-6. No copy or set vanishes: for each outlet, it's either in the feed or in the list of what's held back, with a reason, and never both.
+6. No unsold copy or set vanishes: for each outlet, it's either in the feed or in the list of what's held back, with a reason, and never both.
 7. The catalog is in Turkish alphabetical order, and has each thing for sale once.
 8. No book is offered at a price that was written with more than two digits after the point.
 9. No copy takes its printing from an edition of another year.
 10. A buyer is always told when a set's volumes differ in publisher, translator or language. If there's no room to say so, the set isn't listed.
+11. No feed or catalog offers a copy that I've sold, alone or in a set.
+12. Applying an outlet's changes to its old feed gives exactly the new feed's listings, and touches none that's unchanged.
+13. If the changes are applied row by row, no copy is offered twice at any step.
 
 ## Other rules
 - An unknown field, a value of the wrong form or an id that's used twice stops the whole run, since a misspelled field could hide a fault. Copies and sets can't share an id. An id can't have a space or an invisible character, and two that differ only in how an accent was typed count as one used twice.
@@ -22,6 +24,7 @@
 - A copy that's well formed but makes no sense, such as one with an unknown edition, is only held back. So is its set. Neither is in the catalog.
 - A set is one work, and never a bundle. Its copies have the same authors, and editions with exactly the same title, so "İnce Memed" and "İNCE MEMED" are two works. A copy's own title counts only if its edition has none.
 - A set's copies have one seller and the same `volume_count`, and no volume twice.
+- A set with its own `year` still inherits the printing of volumes that are of several years. So a set that says 1987, of first printings from 1955 and 1956, is titled "1. Baskı - 1987".
 - Where a set can be listed, it's preferred to its copies. Where it can't, its copies that have prices are offered alone. The catalog does the same.
 - One outlet may have a set while another has its priced volumes.
 - A volume that's sold alone is marked as missing the others.
@@ -34,6 +37,7 @@
 - An author, translator or publisher that's too long for its field is abbreviated. If it still doesn't fit, it's left out, or the copy is held back if the field is required.
 - Only given names become initials. A word stays whole if it ends a person's name, as it does before a comma, "ve" or "(haz.)", or if it has punctuation, as "Jean-Paul" does.
 - In a name, only a numeral of I, V and X keeps the word before it whole, as in "Henry VIII". An L doesn't, so "Samuel L Jackson" can become "S. L Jackson".
+- Only a text's last word makes it an institution, so the translators "Türk Dil Kurumu, Azra Erhat" can become "T. D. Kurumu, A. Erhat".
 - Punctuation around an institution's last word is ignored, so "Türk Dil Kurumu." stays whole too.
 - After the faults, a description has whichever whole sentences fit: signatures, the full title, the authors, the edition's details, and then the seller's note.
 - A set's title says "İmzalı" if its author signed any volume, and the description says which if it has room.
@@ -44,3 +48,12 @@
 - A feed has sets first, and then single copies, in the stock's order. It's for programs, so its cells aren't altered to stop a spreadsheet's formulas, as held-back.csv's are.
 - Each output file is replaced whole. If a run is cut short, some may still be the last run's.
 - A feed whose outlet is gone is pointed out, but not deleted.
+- Selling a set sells all its copies, and a set whose copies are all sold is sold. A set with no copies is only sold if a line names it. What's sold is neither listed nor held back.
+- A partly sold set is held back everywhere, and isn't in the catalog. Where sets are taken, the reason names its first sold copy in the stock's order, whatever else is wrong.
+- A sold copy still counts in the rules about how many volumes its set's work has.
+- A sale's id matches however its accents were typed, but not in another case. The file is UTF-8, and a carriage return alone doesn't end a line.
+- Copies that were sold more than once are named once each, in the stock's order, and the run succeeds.
+- With `--sold`, the summary always ends with the count, even if it's `0 copies sold`. Without it, there's no such line.
+- Changes are withdrawals in the old feed's order, then updates and then additions in the new feed's. A listing whose `copies` differ, even just in their order, is withdrawn and added.
+- An old feed has to have a feed's fields and no others, in a feed's order if it's CSV, and each listing needs a copy. Its texts are compared exactly as they were written, and its numbers by value.
+- An old feed of no outlet, and a file in changes/ that the run didn't write, are pointed out but not deleted. As among the feeds, a name that starts with a dot is passed over.
