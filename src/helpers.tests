@@ -3,7 +3,7 @@ import unicode
 import ./line { Line }
 import ./offers { Items, Offer }
 import ./outlets { Outlet }
-import ./stock
+import ./stock { Stock }
 
 pub fn line(text: Str) -> Line { Line.read(text) else panic("a test's line isn't blank") }
 
@@ -23,8 +23,8 @@ pub fn book(id: Str, edition: Str, fields: Str, grade: Str = "good", seller: Str
   "\{\"id\": \"{id}\", \"seller\": \"{seller}\", \"edition\": \"{edition}\", \"grade\": \"{grade}\", {fields}}"
 }
 
-// The items of a stock with these copies, and a set "s" that has these fields beside its price.
-pub fn items_of(copies: [Text], set_fields: Str = "", editions: Str = usual_editions) -> Items {
+// A stock with these copies, and a set "s" that has these fields beside its price.
+pub fn stock_of(copies: [Text], set_fields: Str = "", editions: Str = usual_editions) -> Stock {
   source = `{"editions": [`
     + editions
     + `], "copies": [`
@@ -32,7 +32,11 @@ pub fn items_of(copies: [Text], set_fields: Str = "", editions: Str = usual_edit
     + `], "sets": [{"id": "s", "price": 900`
     + set_fields
     + "}]}"
-  offers.items(stock.read(source) catch e { panic("a test's stock is valid: {e}") })
+  stock.read(source) catch e { panic("a test's stock is valid: {e}") }
+}
+
+pub fn items_of(copies: [Text], set_fields: Str = "", editions: Str = usual_editions) -> Items {
+  offers.items(stock_of(copies, set_fields, editions))
 }
 
 // The set if it can be sold, and otherwise the first copy.

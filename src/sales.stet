@@ -1,0 +1,70 @@
+// The file of sales, which has the id of a copy or a set on each line.
+import unicode
+import ./stock { Book, BookSet, Id, Stock }
+
+// How many lines name each copy, and each set. They're kept apart since a copy's `set` may be
+// mistyped as another copy's id.
+pub data Sales { copies: Map<Id, Int> = Map(), sets: Map<Id, Int> = Map() }
+
+pub type Invalid = not_utf8 | unknown_id(line_number: Int, id: Text)
+
+Invalid is Shown {
+  fn text(self) -> LogLine {
+    match self {
+      :not_utf8 => "it isn't UTF-8"
+      :unknown_id(line_number, id) => "line {line_number}: no copy or set has the id {id}"
+    }
+  }
+}
+
+pub fn read(source: [u8], stock: Stock) -> Sales {
+  text = source.utf8() else fail Invalid.not_utf8
+
+  // As in the stock, it doesn't matter how an accent was typed.
+  copy_ids = Map.of(stock.copies, book => (unicode.nfc(book.id), book.id))
+  set_ids = Map.of(stock.sets, set => (unicode.nfc(set.id), set.id))
+  var sales = Sales {}
+  for at, line in text.lines() {
+    written = unicode.trim(line.trim_prefix("\u{feff}"))
+    if written.is_empty() { continue }
+
+    composed = unicode.nfc(written)
+    if copy_ids.get(composed) is some(id) {
+      sales.copies.increment(id)
+    } else if set_ids.get(composed) is some(id) {
+      sales.sets.increment(id)
+    } else {
+      fail Invalid.unknown_id(at + 1, written)
+    }
+  }
+
+  sales
+}
+
+// A line names the copy, or its set.
+pub spec fn Sales.sells_copy(self, book: Book) -> Bool {
+  @copies.has(book.id) or any id, _ in @sets { book.set == id }
+}
+
+// A line names the set, or it has copies and they're all sold.
+pub spec fn Sales.sells_set(self, set: BookSet, stock: Stock) -> Bool {
+  @sets.has(set.id)
+    or (any book in stock.copies { book.set == set.id }) and every book in stock.copies {
+      if book.set == set.id { @sells_copy(book) }
+    }
+}
+
+pub fn Sales.has_copy(self, book: Book) -> Bool {
+  claim result == @sells_copy(book)
+
+  @copies.has(book.id) or book.set is some(id) and @sets.has(id)
+}
+
+pub fn Sales.has_set(self, set: BookSet, members: [Book]) -> Bool {
+  @sets.has(set.id) or not members.is_empty() and members.all(book => @has_copy(book))
+}
+
+pub fn Sales.times_sold(self, book: Book) -> Int {
+  in_set = if book.set is some(id) { @sets.get(id) else 0 } else { 0 }
+  (@copies.get(book.id) else 0) + in_set
+}
