@@ -4,7 +4,8 @@ import ./alphabet
 import ./descriptions
 import ./offers { Item, Items, Offer }
 import ./prices { Price }
-import ./stock { Id }
+import ./sales { Sales }
+import ./stock { Id, Stock }
 import ./title_words
 
 const style: Html = embed "catalog_style.html"
@@ -56,6 +57,15 @@ fn entries(items: Items) -> List<Offer> {
     ready_offers(items.sets)
       + ready_offers(items.copies).filter(single => not is_sold_in_a_set(single.id, items.sets)),
   )
+
+  // No entry has a copy that's been sold.
+  claim every stock: Stock {
+    every sold: Sales {
+      if items.are_of(stock, sold) {
+        every offer in result { offer.is_unsold(sold) }
+      }
+    }
+  }
 
   sets = for_sale(items.sets)
   in_sets = Set.of(sets.flat_map(set => set.books.map(book => book.id)))

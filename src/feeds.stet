@@ -4,6 +4,7 @@ part proofs/feeds
 import ./listings { Listing, Refusal }
 import ./offers { Item, Items, Label, Offer, Problem }
 import ./outlets { Outlet }
+import ./sales { Sales }
 import ./stock { Book, Id, Stock }
 
 pub type Reason = flawed(Problem) | refused(Refusal) | sets_not_taken
@@ -47,10 +48,12 @@ spec fn times_offered(id: Id, rows: [Listing]) -> Int { rows.sum(row => row.copi
 spec fn times_listed(id: Id, rows: [Listing]) -> Int { rows.count(row => row.id == id) }
 spec fn times_held(id: Id, rows: [Held]) -> Int { rows.count(row => row.label.id == id) }
 
-// The rules of a feed, from the stock on.
-pub spec fn Feed.is_true_to(self, stock: Stock, outlet: Outlet) -> Bool {
-  (every book in stock.copies { @places_of_copy(book.id) == 1 })
-    and (every set in stock.sets { @places_of_set(set.id) == 1 })
+// The rules of a feed, from the stock on. What's sold has no place, and all else has one.
+pub spec fn Feed.is_true_to(self, stock: Stock, sold: Sales, outlet: Outlet) -> Bool {
+  (every book in stock.copies { @places_of_copy(book.id) == Int(not sold.sells_copy(book)) })
+    and (every set in stock.sets {
+      @places_of_set(set.id) == Int(not sold.sells_set(set, stock))
+    })
     and (every listing in @singles { is_of_a_copy(listing, stock, outlet) })
     and every listing in @sets { is_of_a_set(listing, stock, outlet) }
 }
@@ -74,9 +77,13 @@ spec fn is_of_a_set(listing: Listing, stock: Stock, outlet: Outlet) -> Bool {
 // Sets come first. A copy whose set can't be listed here gets a chance on its own.
 pub fn plan(items: Items, outlet: Outlet) -> Feed {
   claim every stock: Stock {
-    if stock.has_distinct_ids() and items.are_of(stock) { result.is_true_to(stock, outlet) }
+    every sold: Sales {
+      if stock.has_distinct_ids() and items.are_of(stock, sold) {
+        result.is_true_to(stock, sold, outlet)
+      }
+    }
   } by {
-    plan_is_true(result, items, stock, outlet)
+    plan_is_true(result, items, stock, sold, outlet)
   }
 
   claim every set in result.sets { is_faithful_to_one(set, items.sets, outlet) }
@@ -85,9 +92,10 @@ pub fn plan(items: Items, outlet: Outlet) -> Feed {
   // No copy is offered both alone and in a set.
   claim every single in result.singles { not is_in_a_set(single.id, result.sets) }
 
-  // No copy vanishes, and no copy that's offered in a set is reported as held back.
+  // No unsold copy vanishes, and no copy that's offered in a set is reported as held back.
   claim every item in items.copies {
-    is_in_a_set(item.label.id, result.sets)
+    item.outcome is :sold
+      or is_in_a_set(item.label.id, result.sets)
       or (any single in result.singles { single.id == item.label.id })
       or (any held in result.held_copies { held.label == item.label })
   }
@@ -97,7 +105,8 @@ pub fn plan(items: Items, outlet: Outlet) -> Feed {
   (sets, held_sets) = if outlet.takes_sets {
     list_each(items.sets, outlet)
   } else {
-    ([], items.sets.map(item => Held { label: item.label, reason: :sets_not_taken }))
+    unsold = items.sets.filter(item => item.outcome is not :sold)
+    ([], unsold.map(item => Held { label: item.label, reason: :sets_not_taken }))
   }
 
   prove every id: Id {
@@ -138,7 +147,8 @@ fn list_each(items: [Item], outlet: Outlet) -> (List<Listing>, List<Held>) {
   }
 
   claim every item in items {
-    (any listing in result.0 { listing.id == item.label.id })
+    item.outcome is :sold
+      or (any listing in result.0 { listing.id == item.label.id })
       or (any held in result.1 { held.label == item.label })
   }
 
@@ -149,6 +159,7 @@ fn list_each(items: [Item], outlet: Outlet) -> (List<Listing>, List<Held>) {
     }
 
     match item.outcome {
+      :sold => {}
       :flawed(problem) => held_back.push(Held { label: item.label, reason: :flawed(problem) })
       :ready(offer) => listed.push(listings.list(offer, outlet) catch refusal {
         held_back.push(Held { label: item.label, reason: :refused(refusal) })

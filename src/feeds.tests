@@ -1,5 +1,5 @@
 import ./grades { Grade }
-import ./helpers { book, items_of, outlet_with }
+import ./helpers { book, items_after, items_of, outlet_with }
 
 fn priced_and_unpriced(grade: Str = "good") -> Items {
   items_of([
@@ -27,6 +27,23 @@ test "a set isn't listed without the volume that keeps it out" {
   feed = plan(priced_and_unpriced("poor"), outlet_with())
   expect feed.sets.is_empty() and feed.singles.map(single => single.id) == ["a"]
   expect reasons(feed.held_sets) == [("s", :refused(:below_scale(:poor)))]
+}
+
+test "a partly sold set names its first sold copy in the stock, whatever else is wrong" {
+  items = items_after("c\nb", [
+    book("a", each("saga", "epic", "nope"), `"set": "s", "volumes": [3]`),
+    book("b", "saga", `"set": "s", "volumes": [2]`),
+    book("c", "saga", `"set": "s", "volumes": [1]`),
+  ])
+  expect reasons(plan(items, outlet_with()).held_sets) == [("s", :flawed(:sold_copy("b")))]
+  expect reasons(plan(items, outlet_with(fields: `, "takes_sets": false`)).held_sets)
+    == [("s", :sets_not_taken)]
+}
+
+test "what's sold isn't held back, even if it's badly described" {
+  items = items_after(each("s", "a"), [book("a", "nope", `"set": "s"`)])
+  expect plan(items, outlet_with(fields: each("", `, "takes_sets": false`)))
+    == Feed { sets: [], singles: [], held_sets: [], held_copies: [] }
 }
 
 data Volume { grade: Grade, is_in_set: Bool, has_price: Bool, lacks_pages: Bool }
@@ -102,4 +119,29 @@ test "a feed matches a model of the spec, from the stock file on" (
 
   accounted_for = rows.flat_map(row => row.copies) + feed.held_copies.map(held => held.label.id)
   expect accounted_for.map(id => "{id}").sorted() == owned.map(one => one.0)
+}
+
+test "every mix of sales leaves just what's unsold, each in one place" {
+  named = ["s", "a", "b", "k"].filter(_ => each(false, true))
+  takes_sets = each(false, true)
+  items = items_after(named.join("\n"), [
+    book("a", "saga", `"set": "s", "volumes": [1], "price": 100`),
+    book("b", "saga", `"set": "s", "volumes": [2]`),
+    book("k", "novel", `"price": 100`),
+  ])
+  feed = plan(items, outlet_with(fields: ", \"takes_sets\": {takes_sets}"))
+
+  volumes_left = ["a", "b"].filter(id => not named.has(id) and not named.has("s"))
+  var listed = List<Text>(), held = List<Text>()
+  if takes_sets and volumes_left.size == 2 {
+    listed.push("a b")
+  } else {
+    if not volumes_left.is_empty() { held.push("s") }
+    if volumes_left.has("a") { listed.push("a") }
+    if volumes_left.has("b") { held.push("b") }
+  }
+
+  if not named.has("k") { listed.push("k") }
+  expect (feed.sets + feed.singles).map(row => row.copies.join(" ")) == listed
+  expect (feed.held_sets + feed.held_copies).map(one => "{one.label.id}") == held
 }

@@ -3,6 +3,7 @@ import unicode
 import ./line { Line }
 import ./offers { Items, Offer }
 import ./outlets { Outlet }
+import ./sales { Sales }
 import ./stock { Stock }
 
 pub fn line(text: Str) -> Line { Line.read(text) else panic("a test's line isn't blank") }
@@ -36,7 +37,14 @@ pub fn stock_of(copies: [Text], set_fields: Str = "", editions: Str = usual_edit
 }
 
 pub fn items_of(copies: [Text], set_fields: Str = "", editions: Str = usual_editions) -> Items {
-  offers.items(stock_of(copies, set_fields, editions))
+  offers.items(stock_of(copies, set_fields, editions), Sales {})
+}
+
+// The items after the sales that are on these lines.
+pub fn items_after(sale_lines: Str, copies: [Text]) -> Items {
+  given = stock_of(copies)
+  sold = sales.read(sale_lines, given) catch e { panic("a test's sales are valid: {e}") }
+  offers.items(given, sold)
 }
 
 // The set if it can be sold, and otherwise the first copy.

@@ -9,6 +9,7 @@ import ./exports
 import ./feeds { Feed }
 import ./offers
 import ./outlets { Outlet }
+import ./sales { Sales }
 import ./stock
 
 // Writes a feed of secondhand book listings for each outlet, a catalog and a list of what's held
@@ -38,27 +39,27 @@ fn run(options: Options) {
   claim before exports.feed_text(feed, _) {
     any stock.read returned given {
       any outlets.read returned all {
-        any outlet in all { feed.is_true_to(given, outlet) }
+        any outlet in all { feed.is_true_to(given, Sales {}, outlet) }
       }
     }
   }
 
   // It keeps them for the outlet whose file it goes in.
   claim before feed_output(_, outlet, feed) {
-    any stock.read returned given { feed.is_true_to(given, outlet) }
+    any stock.read returned given { feed.is_true_to(given, Sales {}, outlet) }
   }
 
   claim before exports.held_back_text(planned) {
     any stock.read returned given {
-      every (outlet, feed) in planned { feed.is_true_to(given, outlet) }
+      every (outlet, feed) in planned { feed.is_true_to(given, Sales {}, outlet) }
     }
   }
 
   claim before catalog.page(listed) {
-    any stock.read returned given { listed.are_of(given) }
+    any stock.read returned given { listed.are_of(given, Sales {}) }
   }
 
-  items = offers.items(load(options.stock, source => stock.read(source)))
+  items = offers.items(load(options.stock, source => stock.read(source)), Sales {})
   plans = load(options.outlets, source => outlets.read(source))
     .map(outlet => (outlet, feeds.plan(items, outlet)))
 

@@ -3,6 +3,7 @@ import ./details { Details, Mismatch, Positive }
 import ./grades { Grade }
 import ./line { Line }
 import ./prices { Price }
+import ./sales { Sales }
 import ./stock { Book, BookSet, Id, Stock }
 import ./volumes { Run }
 
@@ -33,6 +34,7 @@ pub type Problem =
   | unexplained_defect
   | empty_set
   | flawed_copy(Id)
+  | sold_copy(Id)
   | several_sellers
   | not_one_work
   | different_works(Id, Id)
@@ -40,7 +42,7 @@ pub type Problem =
 // Enough for a seller to recognize a copy or a set, even one that's badly described.
 pub data Label { id: Id, seller: Line?, title: Line? }
 
-pub type Outcome = ready(Offer) | flawed(Problem)
+pub type Outcome = ready(Offer) | flawed(Problem) | sold
 
 pub data Item { label: Label, outcome: Outcome }
   where if outcome is :ready(offer) { offer.id == label.id } else { true }
@@ -69,6 +71,7 @@ pub fn Problem.message(self) -> Text {
     :unexplained_defect => "a defect of the kind other needs a detail"
     :empty_set => "no copy belongs to it"
     :flawed_copy(id) => "its copy {id} is held back"
+    :sold_copy(id) => "its copy {id} is sold"
     :several_sellers => "its copies have different sellers"
     :not_one_work => "it and its copies need the same volume_count, of 2 or more"
     :different_works(first, other) =>
@@ -287,23 +290,31 @@ pub spec fn Offer.is_one_work(self, stock: Stock) -> Bool {
   }
 }
 
-// Each copy and each set has one item, in the stock's order.
-pub spec fn Items.are_of(self, stock: Stock) -> Bool {
+pub spec fn Offer.is_unsold(self, sold: Sales) -> Bool {
+  every book in @books { not sold.sells_copy(book) }
+}
+
+// Each copy and each set has one item, in the stock's order, which says whether it's sold.
+pub spec fn Items.are_of(self, stock: Stock, sold: Sales) -> Bool {
   @copies.size == stock.copies.size
     and @sets.size == stock.sets.size
     and (every at, item in @copies {
       item.label.id == stock.copies[at].id
+        and (item.outcome is :sold) == sold.sells_copy(stock.copies[at])
         and if item.outcome is :ready(offer) { offer.is_of_copy(stock.copies[at], stock) }
     })
     and every at, item in @sets {
       item.label.id == stock.sets[at].id
-        and if item.outcome is :ready(offer) { offer.is_of_set(stock.sets[at], stock) }
+        and (item.outcome is :sold) == sold.sells_set(stock.sets[at], stock)
+        and if item.outcome is :ready(offer) {
+          offer.is_of_set(stock.sets[at], stock) and offer.is_unsold(sold)
+        }
     }
 }
 
-pub fn items(stock: Stock) -> Items {
+pub fn items(stock: Stock, sold: Sales) -> Items {
   proved require stock.has_distinct_ids()
-  claim result.are_of(stock)
+  claim result.are_of(stock, sold)
 
   index = Index {
     editions: Map.of(stock.editions, edition => (edition.id, edition.details.value)),
@@ -316,12 +327,13 @@ pub fn items(stock: Stock) -> Items {
     identical(members.get(set.id) else [], stock.copies.filter(book => book.set == set.id))
   }
 
+  // Sold copies count too, since they still show how many volumes the work has.
   extents = Map.of(stock.sets, set => (set.id, index.extent_of(members.get(set.id) else [])))
   prove are_extents_of(extents, stock)
 
   Items {
-    sets: stock.sets.map(set => index.set_item(set, members.get(set.id) else [])),
-    copies: stock.copies.map(book => index.copy_item(book, extents)),
+    sets: stock.sets.map(set => index.set_item(set, members.get(set.id) else [], sold)),
+    copies: stock.copies.map(book => index.copy_item(book, extents, sold)),
   }
 }
 
@@ -411,8 +423,9 @@ fn Index.highest_count(self, book: Book) -> Positive {
   max(own, max(of_edition, of_set))
 }
 
-fn Index.copy_item(self, book: Book, extents: Map<Id, Extent>) -> Item {
+fn Index.copy_item(self, book: Book, extents: Map<Id, Extent>, sold: Sales) -> Item {
   claim result.label.id == book.id
+  claim (result.outcome is :sold) == sold.sells_copy(book)
   claim every stock: Stock {
     if @is_of(stock) and are_extents_of(extents, stock) and result.outcome is :ready(offer) {
       offer.is_of_copy(book, stock)
@@ -421,6 +434,8 @@ fn Index.copy_item(self, book: Book, extents: Map<Id, Extent>) -> Item {
 
   known = @details_of(book)
   label = Label { id: book.id, seller: book.seller, title: known.title }
+  if sold.has_copy(book) { return Item { label, outcome: :sold } }
+
   offer = @offer_alone(book, known, extents) catch problem {
     return Item { label, outcome: :flawed(problem) }
   }
@@ -428,8 +443,10 @@ fn Index.copy_item(self, book: Book, extents: Map<Id, Extent>) -> Item {
   Item { label, outcome: :ready(offer) }
 }
 
-fn Index.set_item(self, set: BookSet, books: [Book]) -> Item {
+fn Index.set_item(self, set: BookSet, books: [Book], sold: Sales) -> Item {
   claim result.label.id == set.id
+  claim (result.outcome is :sold) == sold.has_set(set, books)
+  claim if result.outcome is :ready(offer) { offer.is_unsold(sold) }
   claim if result.outcome is :ready(offer) {
     is_permutation(offer.books, books) and offer.price == set.price and every stock: Stock {
       if @is_of(stock) {
@@ -442,6 +459,11 @@ fn Index.set_item(self, set: BookSet, books: [Book]) -> Item {
 
   known = @details_of_set(set, books)
   label = Label { id: set.id, seller: books.first()?.seller, title: known.title }
+  if sold.has_set(set, books) { return Item { label, outcome: :sold } }
+  if books.first_where(book => sold.has_copy(book)) is some(gone) {
+    return Item { label, outcome: :flawed(:sold_copy(gone.id)) }
+  }
+
   offer = @offer_together(set, books, known) catch problem {
     return Item { label, outcome: :flawed(problem) }
   }

@@ -1,4 +1,4 @@
-import ./helpers { book, items_of, line, offer_of }
+import ./helpers { book, items_after, items_of, line, offer_of }
 
 fn copy_outcome(edition: Str, fields: Str) -> Outcome {
   items_of([book("k", edition, fields)]).copies[0].outcome
@@ -143,4 +143,12 @@ test "a set with a year of its own doesn't take its volumes' printing, unless th
   members = [volume(1, `, "printing": 1`), volume(2, ", \"printing\": 1, \"year\": {second_year}")]
   expect items_of(members, set_fields).sets[0].outcome is :ready(offer)
     and offer.details.printing == Positive.of(printing)
+}
+
+test "a sold copy still shows that its set's work has more volumes" {
+  items = items_after("b", [
+    book("a", "novel", `"set": "s", "price": 5`),
+    book("b", "novel", `"set": "s", "volumes": [2]` + each("", `, "volume_count": 2`)),
+  ])
+  expect items.copies.map(item => item.outcome) == [:flawed(:more_volumes_in_set(2)), :sold]
 }

@@ -1,10 +1,12 @@
-// Why a feed that gives each item one place gives each of the stock's copies and sets one place.
+// Why a feed that gives each unsold item one place gives each unsold copy and set one place.
 part of feeds
 
-spec fn times_given(id: Id, items: [Item]) -> Int { items.count(item => item.label.id == id) }
+spec fn times_given(id: Id, items: [Item]) -> Int {
+  items.count(item => item.label.id == id and item.outcome is not :sold)
+}
 
-proof fn plan_is_true(feed: Feed, items: Items, stock: Stock, outlet: Outlet) {
-  require stock.has_distinct_ids(), items.are_of(stock)
+proof fn plan_is_true(feed: Feed, items: Items, stock: Stock, sold: Sales, outlet: Outlet) {
+  require stock.has_distinct_ids(), items.are_of(stock, sold)
   require every set in feed.sets { is_faithful_to_one(set, items.sets, outlet) }
   require every single in feed.singles { is_faithful_to_one(single, items.copies, outlet) }
   require every id: Id { feed.places_of_set(id) == times_given(id, items.sets) }
@@ -13,15 +15,19 @@ proof fn plan_is_true(feed: Feed, items: Items, stock: Stock, outlet: Outlet) {
       == if is_in_a_set(id, feed.sets) { 0 } else { times_given(id, items.copies) }
   }
 
-  claim feed.is_true_to(stock, outlet)
+  claim feed.is_true_to(stock, sold, outlet)
 
-  prove every at, set in stock.sets { feed.places_of_set(set.id) == 1 } by {
+  prove every at, set in stock.sets {
+    feed.places_of_set(set.id) == Int(not sold.sells_set(set, stock))
+  } by {
     prove items.sets[at].label.id == set.id
   }
 
   // A copy names just one set, so it's enough that no set is listed twice.
   prove every id: Id { times_listed(id, feed.sets) <= 1 }
-  prove every at, book in stock.copies { feed.places_of_copy(book.id) == 1 } by {
+  prove every at, book in stock.copies {
+    feed.places_of_copy(book.id) == Int(not sold.sells_copy(book))
+  } by {
     prove items.copies[at].label.id == book.id
     singles_offer_themselves(book.id, feed.singles)
     sets_offer_once(book, feed.sets, stock, outlet)
