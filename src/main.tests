@@ -132,13 +132,17 @@ fn outlet(name: Str, limits: Str = `"title": 80`, fields: Str = "") -> Text {
     + "\"default_category\": \"Kitap\", \"limits\": \{{limits}}{fields}}"
 }
 
-// Runs the command on a stock with these entries, and writes to the folder o.
-fn run_on(editions: Str, copies: [Text], sets: Str, outlet_list: [Text]) -> CommandResult {
+fn write_inputs(editions: Str, copies: [Text], sets: Str, outlet_list: [Text]) {
   write_file(
     "stock",
     "\{\"editions\": [{editions}], \"copies\": [{copies.join(", ")}], \"sets\": [{sets}]}",
   )
   write_file("outlets", "[{outlet_list.join(", ")}]")
+}
+
+// Runs the command on a stock with these entries, and writes to the folder o.
+fn run_on(editions: Str, copies: [Text], sets: Str, outlet_list: [Text]) -> CommandResult {
+  write_inputs(editions, copies, sets, outlet_list)
   run_command("stock outlets --out o")
 }
 
@@ -316,5 +320,119 @@ test "title case doesn't garble TÜRKÇE-İNGİLİZCE or XLII" with scenarios {
 
     expect column("pazar", "title")
       == ["Türkçe-İngilizce", "Kitab-ül Hiyel", "Tarih-i Cevdet", "Belleten XLII"]
+  })
+}
+
+const shop_editions = `
+  {"id": "semaver", "title": "Semaver"},
+  {"id": "memed", "title": "İnce Memed", "authors": ["Yaşar Kemal"], "volume_count": 3},
+  {"id": "nutuk", "title": "Nutuk"}
+  `
+
+fn shop_book(id: Str, edition: Str, fields: Str) -> Text {
+  book(id, edition, fields, seller: "Ada Sahaf")
+}
+
+// Two single copies and a set of three. pazar takes CSV, and vitrin takes JSON and no sets.
+fn write_shop(k2_price: Int = 120, more_copies: [Text] = [], more_sets: Str = "") {
+  copies: List<Text> = [
+    shop_book("K1", "semaver", `"price": 90`),
+    shop_book("K2", "semaver", "\"price\": {k2_price}"),
+    shop_book("K4", "memed", `"set": "T1", "volumes": [1], "price": 280`),
+    shop_book("K5", "memed", `"set": "T1", "volumes": [2], "price": 250`),
+    shop_book("K6", "memed", `"set": "T1", "volumes": [3]`),
+  ]
+  vitrin = outlet("vitrin", fields: `, "takes_sets": false`).replace("csv", "json")
+  write_inputs(shop_editions, copies + more_copies, `{"id": "T1", "price": 750}` + more_sets, [
+    outlet("pazar"),
+    vitrin,
+  ])
+}
+
+fn with_shop(scene: fn()) {
+  with_example(() => {
+    write_shop()
+    scene()
+  })
+}
+
+fn run_after(sale_lines: Str, options: Str = "--out o") -> CommandResult {
+  write_file("sold", sale_lines)
+  run_command("stock outlets --sold sold {options}")
+}
+
+fn held_back(folder: Str) -> List<Text> {
+  rows = csv.rows(saved("{folder}/held-back.csv"), ';') catch e { panic("it's CSV: {e}") }
+  rows[1..].map(row => "{row[0]} {row[2]}: {row[5]}")
+}
+
+fn catalog_ids(folder: Str) -> List<Text> {
+  page = saved("{folder}/catalog.html")
+  page.split_text("Ada Sahaf · ").map(rest => "{rest.cut('<').0}")[1..]
+}
+
+test "a sold copy is neither listed nor held back" with scenarios {
+  with_shop(() => {
+    expect run_after("\u{feff}K1 \r\n\r\n") == CommandResult {
+      stdout: "pazar: 2 listings; 0 copies and 0 sets held back\n"
+        + "vitrin: 3 listings; 1 copy and 1 set held back\n1 copy sold\n",
+    }
+
+    expect column("pazar", "id") == ["T1", "K2"] and catalog_ids("o") == ["T1", "K2"]
+    expect run_after("").stdout.ends_with("held back\n0 copies sold\n")
+  })
+}
+
+test "a copy that's sold alone and in its set is pointed out once" with scenarios {
+  with_shop(() => {
+    expect run_after(each("T1\nK4\n", "K4\nT1\nK4\n")) == CommandResult {
+      stdout: "pazar: 2 listings; 0 copies and 0 sets held back\n"
+        + "vitrin: 2 listings; 0 copies and 0 sets held back\n3 copies sold\n",
+      stderr: "sahaf: K4 was sold more than once\n",
+    }
+  })
+}
+
+test "what's left of a set doesn't pass for the whole work" with scenarios {
+  with_example(() => {
+    write_shop(
+      more_copies: [
+        shop_book("K7", "nutuk", `"set": "T2", "volumes": [2], "volume_count": 2, "price": 150`),
+        shop_book("K8", "nutuk", `"set": "T2", "price": 150`),
+      ],
+      more_sets: `, {"id": "T2", "price": 400}`,
+    )
+    expect run_after("K4\nK5\nK6\nK7") == CommandResult {
+      stdout: "pazar: 2 listings; 1 copy and 1 set held back\n"
+        + "vitrin: 2 listings; 1 copy and 1 set held back\n4 copies sold\n",
+    }
+
+    expect held_back("o") == [
+      "pazar T2: its copy K7 is sold",
+      "pazar K8: another copy in its set gives the work 2 volumes or more",
+      "vitrin T2: the outlet doesn't take sets",
+      "vitrin K8: another copy in its set gives the work 2 volumes or more",
+    ]
+    expect catalog_ids("o") == ["K1", "K2"]
+  })
+}
+
+fn refusal(message: Str) -> CommandResult {
+  CommandResult { exit_code: 2, stderr: "sahaf: {message}\n" }
+}
+
+test "sales that can't be read are refused, and nothing is written" with scenarios {
+  with_shop(() => {
+    expect run_command("stock outlets -o o --sold x") == refusal(`"x": no such file or folder`)
+    expect run_after("K1\nsemaver\n") == refusal("sold: line 2: no copy or set has the id semaver")
+    expect read_file("o/feeds/pazar.csv") is none
+  })
+}
+
+test "the file of sales isn't overwritten" with scenarios {
+  with_shop(() => {
+    write_file("o/held-back.csv", "K1")
+    expect run_command("stock outlets -o o --sold o/held-back.csv")
+      == refusal("o/held-back.csv would be overwritten, so choose another --out")
   })
 }

@@ -6,6 +6,8 @@ import ./stock { Book, BookSet, Id, Stock }
 // mistyped as another copy's id.
 pub data Sales { copies: Map<Id, Int> = Map(), sets: Map<Id, Int> = Map() }
 
+pub data SoldCopy { id: Id, times: Int }
+
 pub type Invalid = not_utf8 | unknown_id(line_number: Int, id: Text)
 
 Invalid is Shown {
@@ -64,7 +66,16 @@ pub fn Sales.has_set(self, set: BookSet, members: [Book]) -> Bool {
   @sets.has(set.id) or not members.is_empty() and members.all(book => @has_copy(book))
 }
 
-pub fn Sales.times_sold(self, book: Book) -> Int {
+// Each copy that's sold, once, in the stock's order.
+pub fn Sales.tally(self, stock: Stock) -> List<SoldCopy> {
+  stock.copies.filter_map(book => if @has_copy(book) {
+    SoldCopy { id: book.id, times: @times_sold(book) }
+  } else {
+    none
+  })
+}
+
+fn Sales.times_sold(self, book: Book) -> Int {
   in_set = if book.set is some(id) { @sets.get(id) else 0 } else { 0 }
   (@copies.get(book.id) else 0) + in_set
 }

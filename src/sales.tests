@@ -48,3 +48,8 @@ test "a set with no copies is only sold by its id" {
   expect read("s", given).has_set(given.sets[0], [])
   expect not read("", given).has_set(given.sets[0], [])
 }
+
+test "the tally has each sold copy once" {
+  expect read("b\ns\nb", shelf()).tally(shelf())
+    == [SoldCopy { id: "a", times: 1 }, SoldCopy { id: "b", times: 3 }]
+}
