@@ -5,8 +5,13 @@ import ./feeds { Feed }
 import ./listings { Listing }
 import ./outlets { Format, Outlet }
 
+pub const headings: List<Text> = [
+  "id", "seller", "title", "author", "translator", "publisher", "year", "printing", "isbn",
+  "language", "binding", "pages", "category", "grade", "price", "description", "copies",
+]
+
 pub fn feed_text(feed: Feed, format: Format) -> Text {
-  rows = feed.sets + feed.singles
+  rows = feed.listings()
   match format {
     :csv => csv_feed(rows)
     :json => json.pretty(json.encode(rows)) + "\n"
@@ -15,14 +20,11 @@ pub fn feed_text(feed: Feed, format: Format) -> Text {
 
 fn csv_feed(rows: [Listing]) -> Text {
   var writer = csv.Writer.for_programs(',')
-  writer.write_row([
-    "id", "seller", "title", "author", "translator", "publisher", "year", "printing", "isbn",
-    "language", "binding", "pages", "category", "grade", "price", "description", "copies",
-  ])
+  writer.write_row(headings)
   for row in rows {
     writer.write_row([
       row.id,
-      row.seller.value,
+      row.seller,
       row.title,
       cell(row.author),
       cell(row.translator),
@@ -33,8 +35,8 @@ fn csv_feed(rows: [Listing]) -> Text {
       cell(row.language),
       cell(row.binding),
       cell(row.pages),
-      row.category.value,
-      row.grade.value,
+      row.category,
+      row.grade,
       row.price.lira.text(),
       row.description,
       row.copies.join(" "),

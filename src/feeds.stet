@@ -25,6 +25,8 @@ pub fn Reason.message(self) -> Text {
   }
 }
 
+pub fn Feed.listings(self) -> List<Listing> { @sets + @singles }
+
 spec fn is_in_a_set(id: Id, sets: [Listing]) -> Bool {
   any set in sets { set.copies.has(id) }
 }

@@ -105,7 +105,7 @@ test "a feed matches a model of the spec, from the stock file on" (
   expect rows.map(
     row => (
       row.copies.join(" "),
-      row.grade.value,
+      "{row.grade}",
       row.description.contains("Eksik sayfa"),
       row.description.contains("Eksik cilt"),
     )

@@ -12,22 +12,25 @@ import ./prices { Price }
 import ./stock { Id }
 import ./title_words
 
-// A row of a feed. `copies` has the ids of the copies that a buyer gets.
+pub type Filled = Text where not it.is_empty(), "can't be empty"
+
+// A row of a feed. `copies` has the ids of the copies that a buyer gets. No field is a Line, since
+// an old feed has to read back as it was written, without being tidied again.
 pub data Listing {
   id: Id,
-  seller: Line,
-  title: Text,
+  seller: Filled,
+  title: Filled,
   author: Text?,
   translator: Text?,
   publisher: Text?,
   year: Int?,
   printing: Int?,
-  isbn: Line?,
-  language: Line?,
-  binding: Line?,
+  isbn: Text?,
+  language: Text?,
+  binding: Text?,
   pages: Int?,
-  category: Line,
-  grade: Line,
+  category: Filled,
+  grade: Filled,
   price: Price,
   description: Text,
   copies: List<Id>,
@@ -60,7 +63,7 @@ pub fn Refusal.message(self) -> Text {
 // The label is on the outlet's scale, and promises no more than any of the copies can keep.
 spec fn is_fairly_graded(listing: Listing, offer: Offer, outlet: Outlet) -> Bool {
   any step in outlet.grades {
-    step.label == listing.grade
+    step.label.value == listing.grade
       and every book in offer.books { step.at_least.quality <= book.grade.quality }
   }
 }
@@ -94,19 +97,19 @@ pub fn list(offer: Offer, outlet: Outlet) -> Listing {
   translators: List<Line> = if known.translator is some(name) { [name] } else { [] }
   listing = Listing {
     id: offer.id,
-    seller: offer.seller(),
+    seller: offer.seller().value,
     title,
     author: fit_names(known.authors else [], limits.of(limits.author)),
     translator: fit_names(translators, limits.of(limits.translator)),
     publisher: fit_publisher(known.publisher, limits.of(limits.publisher)),
     year: known.year,
     printing: known.printing,
-    isbn: known.isbn,
-    language: known.language,
-    binding: known.binding,
+    isbn: known.isbn?.value,
+    language: known.language?.value,
+    binding: known.binding?.value,
     pages: known.pages,
-    category,
-    grade: grade.label,
+    category: category.value,
+    grade: grade.label.value,
     price: offer.price,
     description,
     copies: offer.books.map(book => book.id),

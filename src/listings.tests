@@ -13,7 +13,7 @@ test "a listing has the outlet's category, grade, case and lengths" {
   expect list(novel(`, "defects": [{"kind": "stains"}], "translator": "Maureen Freely"`), outlet)
     == Listing {
       id: "k",
-      seller: line("Ada"),
+      seller: "Ada",
       title: "SAATLERİ AYARLAMA ENSTİTÜSÜ - A. H. TANPINAR",
       author: "A. H. Tanpınar",
       translator: "Maureen Freely",
@@ -24,8 +24,8 @@ test "a listing has the outlet's category, grade, case and lengths" {
       language: none,
       binding: none,
       pages: none,
-      category: line("10"),
-      grade: line("B"),
+      category: "10",
+      grade: "B",
       price: json.decode<Price>("450.50"),
       description: "Leke. Saatleri Ayarlama Enstitüsü. 1961.",
       copies: ["k"],

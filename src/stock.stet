@@ -86,7 +86,7 @@ pub fn read(source: [u8]) -> Stock {
   stock
 }
 
-fn check_distinct(ids: [Id]) {
+pub fn check_distinct(ids: [Id]) {
   claim if succeeds { ids.all_distinct(id => id) }
 
   var seen = Set<Text>()
