@@ -34,3 +34,16 @@ test "the list of what's held back can't run a seller's formula" {
     ["pazar", "copy", "x", "Ada", "'=1+1", "it has no category"],
   ]
 }
+
+test "changes are in the feed's form, after a first field for the action" {
+  feed = sample_feed()
+  added = changes.between([], feed.listings())
+  rows = feed_text(feed, :csv).lines()
+  expect changes_text(added, :csv) == "action,{rows[0]}\r\nadd,{rows[1]}\r\nadd,{rows[2]}\r\n"
+  expect changes_text(added, :json)
+    == feed_text(feed, :json).replace(`"id"`, "\"action\": \"add\",\n    \"id\"")
+}
+
+test "if nothing changed, there are no rows" {
+  expect changes_text([], :csv).lines().size == 1 and changes_text([], :json) == "[]\n"
+}
