@@ -1,14 +1,17 @@
-// sahaf STOCK OUTLETS --out FOLDER [--sold FILE]
+// sahaf STOCK OUTLETS --out FOLDER [--sold FILE] [--since FOLDER]
 //
 // Reads every input and works out every output before it writes any.
 import cli
 import io
 import system
 import ./catalog
+import ./changes { Action, Change }
 import ./exports
 import ./feeds { Feed }
+import ./listings { Listing }
 import ./offers
-import ./outlets { Outlet }
+import ./old_feeds
+import ./outlets { Format, Outlet }
 import ./sales { Sales }
 import ./stock { Stock }
 
@@ -19,10 +22,15 @@ data Options {
   outlets: cli.File,  // each outlet's rules, as JSON
   out: cli.File,      // the folder to write to
   sold: cli.File?,    // every sale so far, as the id of a copy or a set on each line
+  since: cli.File?,   // the output that was last uploaded, to say what has changed since
 }
 
 Options is cli.Cli {
-  stock as "STOCK", outlets as "OUTLETS", out as "-o --out FOLDER", sold as "--sold FILE"
+  stock as "STOCK",
+  outlets as "OUTLETS",
+  out as "-o --out FOLDER",
+  sold as "--sold FILE",
+  since as "--since FOLDER"
 }
 
 // Each one holds the message for the user.
@@ -30,12 +38,12 @@ type Failure = bad_input(Text) | write_failed(Text)
 
 data Output { path: Path, text: Text }
 
-fn load<T: Owned, E: Shown>(file: cli.File, parse: fn([u8]) -> T fails E) -> T {
-  source = io.read(file.path()) catch e { fail Failure.bad_input("{e}") }
+fn load<T: Owned, E: Shown>(file: Path, parse: fn([u8]) -> T fails E) -> T {
+  source = io.read(file) catch e { fail Failure.bad_input("{e}") }
   parse(source) catch e { fail Failure.bad_input("{file}: {e}") }
 }
 
-fn load_sales(file: cli.File?, given: Stock) -> Sales {
+fn load_sales(file: Path?, given: Stock) -> Sales {
   claim if succeeds and file is not none {
     any sales.read returned sold { identical(result, sold) }
   }
@@ -77,13 +85,13 @@ fn run(options: Options) {
     }
   }
 
-  whole_stock = load(options.stock, source => stock.read(source))
-  all_sales = load_sales(options.sold, whole_stock)
+  whole_stock = load(options.stock.path(), source => stock.read(source))
+  all_sales = load_sales(options.sold?.path(), whole_stock)
   items = offers.items(whole_stock, all_sales)
   sold_copies = all_sales.tally(whole_stock)
   _ = take whole_stock  // This frees its memory for the feeds.
 
-  plans = load(options.outlets, source => outlets.read(source))
+  plans = load(options.outlets.path(), source => outlets.read(source))
     .map(outlet => (outlet, feeds.plan(items, outlet)))
 
   folder = options.out.path()
@@ -91,48 +99,113 @@ fn run(options: Options) {
   outputs.push(Output { path: "{folder}/catalog.html", text: catalog.page(items).text() })
   outputs.push(Output { path: "{folder}/held-back.csv", text: exports.held_back_text(plans) })
 
-  for output in outputs {
-    check_not_same(options.stock, output.path)
-    check_not_same(options.outlets, output.path)
-    if options.sold is some(file) { check_not_same(file, output.path) }
+  var summaries = plans.map(((outlet, feed)) => summary(outlet, feed)), warnings = List<Text>()
+  if options.since?.path() is some(since) {
+    old_names = old_feed_names(since, folder)
+    for at, (outlet, feed) in plans {
+      changed = changes.between(load_old_feed(since, old_names, outlet), feed.listings())
+      outputs.push(changes_output(folder, outlet, changed))
+      summaries[at] += "; {changes_summary(changed)}"
+    }
+
+    for output in outputs { check_outside(output.path, "{since}/feeds") }
+    known = plans.flat_map(((outlet, _)) => Format.all.map(format => feed_name(outlet, format)))
+    warnings = strays(old_names, known)
+      .map(name => "{since}/feeds/{name} belongs to no outlet, so nothing in it is withdrawn")
   }
 
-  feed_names = save_all(folder, outputs) catch e { fail Failure.write_failed("{e}") }
-  for (outlet, feed) in plans { Console.print(summary(outlet, feed)) }
-  if options.sold is not none { report_sales(sold_copies) }
+  for output in outputs {
+    check_not_same(options.stock.path(), output.path)
+    check_not_same(options.outlets.path(), output.path)
+    if options.sold is some(file) { check_not_same(file.path(), output.path) }
+  }
 
-  // An old feed may offer copies that have been sold, but it isn't ours to delete.
-  for name in feed_names {
-    if not name.starts_with(".") and not plans.any(((outlet, _)) => feed_name(outlet) == name) {
-      io.print_error("sahaf: feeds/{name} belongs to no outlet, and wasn't updated")
-    }
+  names = plans.map(((outlet, _)) => feed_name(outlet, outlet.format))
+  leftovers = save_all(folder, outputs, names, has_changes: options.since is not none) catch e {
+    fail Failure.write_failed("{e}")
+  }
+
+  for line in summaries { Console.print(line) }
+  if options.sold is not none { report_sales(sold_copies) }
+  for warning in warnings + leftovers { io.print_error("sahaf: {warning}") }
+}
+
+fn old_feed_names(since: Path, out: Path) -> List<Text> {
+  names = io.list_names("{since}/feeds") catch e { fail Failure.bad_input("{e}") }
+
+  // A second run would compare with the first, and lose its withdrawals.
+  check_not_same(since, out)
+  names
+}
+
+fn load_old_feed(since: Path, names: [Text], outlet: Outlet) -> List<Listing> {
+  match Format.all.filter(format => names.has(feed_name(outlet, format))) {
+    [] => []
+    [format] =>
+      load("{since}/feeds/{feed_name(outlet, format)}", source => old_feeds.read(source, format))
+    else =>
+      fail Failure.bad_input("{since}/feeds has both {outlet.name}.csv and {outlet.name}.json")
   }
 }
 
 fn feed_output(folder: Path, outlet: Outlet, feed: Feed) -> Output {
   Output {
-    path: "{folder}/feeds/{feed_name(outlet)}",
+    path: "{folder}/feeds/{feed_name(outlet, outlet.format)}",
     text: exports.feed_text(feed, outlet.format),
   }
 }
 
-fn feed_name(outlet: Outlet) -> Text { "{outlet.name}.{outlet.format.name}" }
+fn changes_output(folder: Path, outlet: Outlet, changed: [Change]) -> Output {
+  Output {
+    path: "{folder}/changes/{feed_name(outlet, outlet.format)}",
+    text: exports.changes_text(changed, outlet.format),
+  }
+}
 
-fn check_not_same(input: cli.File, output: Path) {
-  is_same = io.is_same_file(input.path(), output) catch e { fail Failure.write_failed("{e}") }
+fn feed_name(outlet: Outlet, format: Format) -> Text { "{outlet.name}.{format.name}" }
+
+fn check_not_same(input: Path, output: Path) {
+  is_same = io.is_same_file(input, output) catch e { fail Failure.write_failed("{e}") }
   if is_same {
     fail Failure.bad_input("{input} would be overwritten, so choose another --out")
   }
 }
 
-// Returns the names of all the files that are now among the feeds.
-fn save_all(folder: Path, outputs: [Output]) -> List<Text> {
+fn check_outside(file: Path, folder: Path) {
+  is_inside = io.is_within(file, folder) catch e { fail Failure.write_failed("{e}") }
+  if is_inside {
+    fail Failure.bad_input("{file} is in {folder}, so choose another --out")
+  }
+}
+
+// Returns a warning for each file that's left from an earlier run. It may offer copies that have
+// been sold, but it isn't ours to delete.
+fn save_all(folder: Path, outputs: [Output], feed_names: [Text], has_changes: Bool) -> List<Text> {
   io.make_folders("{folder}/feeds")
+  if has_changes { io.make_folders("{folder}/changes") }
 
   // Without this, two runs could leave one's feeds beside the other's list of what's held back.
   _lock = io.lock("{folder}/")
   for output in outputs { io.save(output.path, output.text) }
-  io.list_names("{folder}/feeds")
+
+  leftover_feeds = strays(io.list_names("{folder}/feeds"), feed_names)
+    .map(name => "feeds/{name} belongs to no outlet, and wasn't updated")
+  leftover_feeds + leftover_changes(folder, if has_changes { feed_names } else { [] })
+}
+
+fn leftover_changes(folder: Path, written: [Text]) -> List<Text> {
+  names = io.list_names("{folder}/changes") catch e {
+    if e.reason is :missing | :not_folder { return [] }
+
+    // All the files were written, so the run succeeds.
+    return ["couldn't look for old changes: {e}"]
+  }
+
+  strays(names, written).map(name => "changes/{name} wasn't written by this run")
+}
+
+fn strays(names: [Text], known: [Text]) -> List<Text> {
+  names.filter(name => not name.starts_with(".") and not known.has(name))
 }
 
 fn summary(outlet: Outlet, feed: Feed) -> Text {
@@ -140,6 +213,12 @@ fn summary(outlet: Outlet, feed: Feed) -> Text {
   held_copies = feed.held_copies.size.with_noun("copy", "copies")
   held_sets = feed.held_sets.size.with_noun("set", "sets")
   "{outlet.name}: {listed}; {held_copies} and {held_sets} held back"
+}
+
+fn changes_summary(changed: [Change]) -> Text {
+  Action.all
+    .map(action => "{changed.count(one => one.action == action)} to {action.name}")
+    .join(", ")
 }
 
 fn report_sales(sold_copies: [sales.SoldCopy]) {

@@ -1,5 +1,6 @@
 // These tests run the real main on a simulated machine.
 import csv
+import json
 import server/scenarios { CommandResult, check_concurrent, read_file, run_command, write_file }
 import ./helpers { book }
 
@@ -434,5 +435,148 @@ test "the file of sales isn't overwritten" with scenarios {
     write_file("o/held-back.csv", "K1")
     expect run_command("stock outlets -o o --sold o/held-back.csv")
       == refusal("o/held-back.csv would be overwritten, so choose another --out")
+  })
+}
+
+// The action, id, price and copies of each of pazar's changes.
+fn pazar_changes(folder: Str) -> List<Text> {
+  rows = csv.rows(saved("{folder}/changes/pazar.csv"), ',') catch e { panic("it's CSV: {e}") }
+  rows[1..].map(row => "{row[0]} {row[1]} {row[15]} {row[17]}")
+}
+
+fn usual_files(folder: Str) -> List<Text> {
+  ["feeds/pazar.csv", "feeds/vitrin.json", "catalog.html", "held-back.csv"].map(
+    name => saved("{folder}/{name}")
+  )
+}
+
+test "the day after a volume sells, its set is withdrawn and another volume is added"
+    with scenarios {
+  with_shop(() => {
+    expect run_after("K1", "--out mon").exit_code == 0
+    monday = usual_files("mon")
+    write_shop(k2_price: 100)
+    expect run_after("K1\nK4\n", "--out tue --since mon") == CommandResult {
+      stdout: """
+        pazar: 2 listings; 1 copy and 1 set held back; 1 to withdraw, 1 to update, 1 to add
+        vitrin: 2 listings; 1 copy and 1 set held back; 1 to withdraw, 1 to update, 0 to add
+        2 copies sold
+
+        """,
+    }
+
+    expect pazar_changes("tue")
+      == ["withdraw T1 750.00 K4 K5 K6", "update K2 100.00 K2", "add K5 250.00 K5"]
+    vitrin = json.parse(saved("tue/changes/vitrin.json"))
+    expect vitrin.root().items().map(row => row.at("action").text() + " " + row.at("id").text())
+      == ["withdraw K4", "update K2"]
+    expect held_back("tue")[..2] == [
+      "pazar T1: its copy K4 is sold",
+      "pazar K6: its set T1 isn't listed, and it has no price of its own",
+    ]
+    expect catalog_ids("tue") == ["K5", "K2"]
+    expect usual_files("mon") == monday and read_file("mon/changes/pazar.csv") is none
+  })
+}
+
+const old_k1 = "K1,Ada Sahaf,Semaver,,,,,,,,,,Kitap,İyi,90.00,Semaver.,K1\r\n"
+
+const old_csv: Text = "id,seller,title,author,translator,publisher,year,printing,isbn,language,"
+  + "binding,pages,category,grade,price,description,copies\r\n"
+  + "T1,Ada Sahaf,İnce Memed 2/3 Cilt - Yaşar Kemal (EKSİK CİLT),Yaşar Kemal,,,,,,,,,Kitap,İyi,"
+  + "750.00,Eksik cilt: 3 (tamamı 3 cilt). İnce Memed. Yaşar Kemal.,K4 K5\r\n"
+  + old_k1
+
+const old_json = `
+  [{"id": "T1", "seller": "Ada Sahaf", "title": "İnce Memed 2/3 Cilt - Yaşar Kemal (EKSİK CİLT)",
+   "author": "Yaşar Kemal", "category": "Kitap", "grade": "İyi", "price": 750.00,
+   "description": "Eksik cilt: 3 (tamamı 3 cilt). İnce Memed. Yaşar Kemal.", "copies": ["K4", "K5"]},
+  {"id": "K1", "seller": "Ada Sahaf", "title": "Semaver", "category": "Kitap", "grade": "İyi",
+   "price": 90.00, "description": "Semaver.", "copies": ["K1"]}]
+  `
+
+const since_old = "stock outlets --out o --since old"
+
+test "an old feed may be in either format, missing, or of no outlet" with scenarios {
+  with_shop(() => {
+    if each(true, false) {
+      write_file("old/feeds/pazar.json", old_json)
+    } else {
+      write_file("old/feeds/pazar.csv", old_csv)
+    }
+
+    write_file("old/feeds/eski.csv", old_csv)
+    expect run_command(since_old) == CommandResult {
+      stdout: """
+        pazar: 3 listings; 0 copies and 0 sets held back; 1 to withdraw, 0 to update, 2 to add
+        vitrin: 4 listings; 1 copy and 1 set held back; 0 to withdraw, 0 to update, 4 to add
+
+        """,
+      stderr: "sahaf: old/feeds/eski.csv belongs to no outlet, so nothing in it is withdrawn\n",
+    }
+
+    expect pazar_changes("o")
+      == ["withdraw T1 750.00 K4 K5", "add T1 750.00 K4 K5 K6", "add K2 120.00 K2"]
+    expect saved("old/feeds/eski.csv") == old_csv
+  })
+}
+
+test "changes that a run didn't write are pointed out, and kept" with scenarios {
+  with_shop(() => {
+    write_file("old/feeds/pazar.csv", old_csv)
+    write_file("o/changes/pazar.json", "[]")
+    warnings = ["pazar.csv", "pazar.json", "vitrin.json"].map(
+      name => "sahaf: changes/{name} wasn't written by this run\n"
+    )
+    expect run_command(since_old).stderr == warnings[1]
+    expect run_command("stock outlets -o o").stderr == warnings.join("")
+    expect saved("o/changes/pazar.json") == "[]" and pazar_changes("o").size == 3
+  })
+}
+
+test "the folder that was uploaded isn't written to" with scenarios {
+  with_shop(() => {
+    write_file("uploaded/feeds/pazar.csv", old_csv)
+    since = each("./uploaded", "uploaded/", "uploaded/feeds/..")
+    expect run_command("stock outlets --out uploaded --since {since}")
+      == refusal("{since} would be overwritten, so choose another --out")
+    expect run_command("stock outlets --out uploaded/feeds --since uploaded")
+      == refusal("uploaded/feeds/feeds/pazar.csv is in uploaded/feeds, so choose another --out")
+    expect saved("uploaded/feeds/pazar.csv") == old_csv
+  })
+}
+
+test "old feeds that can't be trusted are refused, and nothing is written" with scenarios {
+  with_shop(() => {
+    write_file("old/catalog.html", "")
+    expect run_command(since_old) == refusal(`"old/feeds": no such file or folder`)
+    write_file("old/feeds/vitrin.json/x", "")
+    expect run_command(since_old) == refusal(`"old/feeds/vitrin.json": it's a folder`)
+    write_file("old/feeds/pazar.csv", old_csv + old_k1)
+    expect run_command(since_old) == refusal("old/feeds/pazar.csv: it has the id K1 twice")
+    write_file("old/feeds/pazar.json", old_json)
+    expect run_command(since_old) == refusal("old/feeds has both pazar.csv and pazar.json")
+    expect read_file("o/feeds/pazar.csv") is none and read_file("o/changes/pazar.csv") is none
+  })
+}
+
+test "a damaged old feed is used or refused, without a crash" (
+  position: u16,
+  new_byte: u8?,
+  format: Format,
+) with scenarios {
+  with_shop(() => {
+    source: Str = if format is :csv { old_csv } else { old_json }
+    write_file("old/feeds/pazar.{format.name}", damaged(source, position, new_byte))
+    code = run_command(since_old).exit_code
+    expect code == if read_file("o/feeds/pazar.csv") is none { 2 } else { 0 }
+  })
+}
+
+test "two runs at once don't leave one's changes beside the other's feeds" with scenarios {
+  with_shop(() => {
+    write_file("old/feeds/pazar.csv", old_csv)
+    write_file("sold", "K4")
+    check_concurrent(since_old, "{since_old} --sold sold")
   })
 }

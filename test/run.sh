@@ -31,3 +31,29 @@ expect_text err 'no such file or folder'
 
 expect_exit 0 "$PROGRAM" --help
 expect_text out usage
+
+sahaf() { "$PROGRAM" "$example/stock.json" "$example/outlets.json" "$@"; }
+
+echo K5 > sold.txt
+expect_exit 0 sahaf --sold sold.txt --since listings --out next
+expect_text out '1 to withdraw, 0 to update, 1 to add'
+expect_text next/changes/pazar.csv 'withdraw,T1,'
+
+# The feeds that were uploaded aren't overwritten through a link.
+cksum listings/feeds/* > before
+ln -s listings alias
+mkdir -p listings/by-folder listings/by-file/feeds
+ln -s ../feeds listings/by-folder/feeds
+ln -s ../../feeds/pazar.csv listings/by-file/feeds/pazar.csv
+for other in alias "$PWD/listings" listings/by-folder; do
+  expect_exit 2 sahaf --sold sold.txt --since listings --out "$other"
+  expect_text err 'choose another --out'
+  expect_exit 2 sahaf --sold sold.txt --since "$other" --out listings
+  expect_text err 'choose another --out'
+done
+
+# The runtime neither reads nor writes a feed that's a link to another folder.
+expect_exit 2 sahaf --sold sold.txt --since listings/by-file --out listings
+expect_text err 'pazar.csv": access is denied'
+expect_exit 3 sahaf --sold sold.txt --since listings --out listings/by-file
+cksum listings/feeds/* | cmp - before
