@@ -53,7 +53,7 @@ None.
 - A sold copy still counts in the rules about how many volumes its set's work has.
 - A sale's id matches however its accents were typed, but not in another case. The file is UTF-8, and a carriage return alone doesn't end a line.
 - Copies that were sold more than once are named once each, in the stock's order, and the run succeeds.
-- With `--sold`, the summary always ends with the count, even if it's `0 copies sold`. Without it, there's no such line.
+- With `--sold`, the summary always ends with the count, even if it's `0 copies sold`. Without it, there's no such line. All its counts have commas between thousands.
 - Changes are withdrawals in the old feed's order, then updates and then additions in the new feed's. A listing whose `copies` differ, even just in their order, is withdrawn and added.
 - An old feed has to have a feed's fields and no others, in a feed's order if it's CSV, and each listing needs a copy. Its texts are compared exactly as they were written, and its numbers by value.
 - An old feed of no outlet, and a file in changes/ that the run didn't write, are pointed out but not deleted. As among the feeds, a name that starts with a dot is passed over.

@@ -217,7 +217,7 @@ fn summary(outlet: Outlet, feed: Feed) -> Text {
 
 fn changes_summary(changed: [Change]) -> Text {
   Action.all
-    .map(action => "{changed.count(one => one.action == action)} to {action.name}")
+    .map(action => "{changed.count(one => one.action == action).with_commas()} to {action.name}")
     .join(", ")
 }
 

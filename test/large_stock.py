@@ -75,8 +75,8 @@ with open("outlets.json", "w") as file:
 subprocess.run([os.environ["PROGRAM"], "stock.json", "outlets.json", "--out", "out"], check=True)
 
 
-def read(path):
-    with open(f"out/{path}", encoding="utf-8-sig") as file:
+def read(path, folder="out"):
+    with open(f"{folder}/{path}", encoding="utf-8-sig") as file:
         return file.read()
 
 
@@ -201,3 +201,63 @@ for heading, faults, grade, id in entries:
     check_disclosure(faults, books)
     keys.append(filing(title))
 assert len(keys) > len(editions) // 2 and keys == sorted(keys)
+
+
+# The next day, some things are sold, some prices and sets have changed, and two outlets want the other format.
+def load_rows(path):
+    with open(path, encoding="utf-8", newline="") as file:
+        rows = json.load(file, parse_float=str, parse_int=str) if path.endswith(".json") else [
+            {**row, "copies": row["copies"].split()} for row in csv.DictReader(file)]
+    return [{field: value for field, value in row.items() if value} for row in rows]
+
+
+old_feeds = [load_rows(f"out/feeds/{outlet['name']}.{outlet['format']}") for outlet in outlets]
+outlets[0]["format"], outlets[1]["format"] = "json", "csv"
+for book in copies.values():
+    if rng.random() < 0.05:
+        book["price"] = 80
+    if "set" in book and book is not members[book["set"]][0] and rng.random() < 0.05:
+        members[book["set"]].remove(book)
+        del book["set"]
+
+sales = rng.choices([*copies, *set_ids], k=len(copies) // 10)
+for name, text in [("stock.json", json.dumps({"editions": [*editions.values()], "copies": [*copies.values()], "sets": sets})),
+                   ("outlets.json", json.dumps(outlets)), ("sold.txt", "\n".join(sales))]:
+    with open(name, "w") as file:
+        file.write(text)
+run = subprocess.run([os.environ["PROGRAM"], *"stock.json outlets.json --out next --sold sold.txt --since out".split()],
+                     check=True, capture_output=True, text=True)
+
+named = collections.Counter(sales)
+times_sold = {id: named[id] + named[book.get("set")] for id, book in copies.items()}
+unsold = [id for id in [*copies, *set_ids] if not all(times_sold[book["id"]] for book in books_of(id))]
+assert run.stderr.splitlines() == [f"sahaf: {id} was sold more than once" for id in copies if times_sold[id] > 1]
+assert run.stdout.splitlines()[-1] == f"{sum(map(bool, times_sold.values())):,} copies sold"
+
+held = list(csv.DictReader(read("held-back.csv", "next").splitlines(), delimiter=";"))
+for outlet, old, summary in zip(outlets, old_feeds, run.stdout.splitlines()):
+    new, changes = (load_rows(f"next/{folder}/{outlet['name']}.{outlet['format']}") for folder in ["feeds", "changes"])
+
+    # What's unsold is in exactly one place, and what's sold is in none.
+    places = [id for row in new for id in {row["id"], *row["copies"]}]
+    assert sorted(places + [row["id"] for row in held if row["outlet"] == outlet["name"]]) == sorted(unsold)
+
+    # Apply the changes row by row, as the outlet would.
+    shown, offered = {row["id"]: row for row in old}, {id for row in old for id in row["copies"]}
+    unchanged = {row["id"] for row in new if shown.get(row["id"]) == row}
+    counts = collections.Counter(row["action"] for row in changes)
+    for row in changes:
+        action, was = row.pop("action"), shown.pop(row["id"], None)
+        assert row["id"] not in unchanged and (was is None) == (action == "add"), row
+        offered.difference_update(was["copies"] if was else [])
+        if action == "withdraw":
+            assert row == was, row
+        else:
+            assert offered.isdisjoint(row["copies"]) and (was is None or was["copies"] == row["copies"]), row
+            offered.update(row["copies"])
+            shown[row["id"]] = row
+    assert unchanged and shown == {row["id"]: row for row in new}
+    assert summary.endswith("; {withdraw:,} to withdraw, {update:,} to update, {add:,} to add".format(**counts))
+
+assert sorted(re.findall(r" · Ada · (.*?)</span>", read("catalog.html", "next"))) == sorted(
+    on_offer(lambda id: is_for_sale(id) and not any(times_sold[book["id"]] for book in books_of(id))))
