@@ -63,6 +63,12 @@ pub fn Sales.has_copy(self, book: Book) -> Bool {
 }
 
 pub fn Sales.has_set(self, set: BookSet, members: [Book]) -> Bool {
+  claim every stock: Stock {
+    if identical(members, stock.copies.filter(book => book.set == set.id)) {
+      result == @sells_set(set, stock)
+    }
+  }
+
   @sets.has(set.id) or not members.is_empty() and members.all(book => @has_copy(book))
 }
 
