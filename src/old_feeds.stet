@@ -1,6 +1,7 @@
 // Reads back a feed that an earlier run wrote.
 import csv
 import json
+import ./changes
 import ./exports
 import ./listings { Filled, Listing }
 import ./outlets { Format }
@@ -31,6 +32,8 @@ Invalid is Shown {
 }
 
 pub fn read(source: [u8], format: Format) -> List<Listing> {
+  claim if succeeds { changes.has_no_clash(result) } by { changes.checked_rows_never_clash(result) }
+
   rows = match format {
     :csv => csv_rows(source) catch csv.ParseError(e) { fail Invalid.malformed("{e}") }
     :json => json.decode_strict<List<Listing>>(source) catch e { fail Invalid.malformed("{e}") }
