@@ -1,6 +1,7 @@
 // Decides what goes in an outlet's feed, and what's held back from it.
 part proofs/feeds
 
+import ./changes
 import ./listings { Listing, Refusal }
 import ./offers { Item, Items, Label, Offer, Problem }
 import ./outlets { Outlet }

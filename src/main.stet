@@ -85,39 +85,52 @@ fn run(options: Options) {
     }
   }
 
+  // An outlet's changes lead from its old feed to the one that's written for it.
+  claim before changes_output(_, outlet, changed) {
+    any load_old_feed(_, _, old_outlet) returned old_feed {
+      any feed_output(_, new_outlet, feed) returned _ {
+        identical(old_outlet, outlet)
+          and identical(new_outlet, outlet)
+          and changes.lead_safely(changed, old_feed, feed.sets + feed.singles)
+      }
+    }
+  }
+
   whole_stock = load(options.stock.path(), source => stock.read(source))
   all_sales = load_sales(options.sold?.path(), whole_stock)
   items = offers.items(whole_stock, all_sales)
   sold_copies = all_sales.tally(whole_stock)
+  spec stock_as_read = whole_stock
   _ = take whole_stock  // This frees its memory for the feeds.
 
   plans = load(options.outlets.path(), source => outlets.read(source))
     .map(outlet => (outlet, feeds.plan(items, outlet)))
 
   folder = options.out.path()
-  var outputs = plans.map(((outlet, feed)) => feed_output(folder, outlet, feed))
-  outputs.push(Output { path: "{folder}/catalog.html", text: catalog.page(items).text() })
-  outputs.push(Output { path: "{folder}/held-back.csv", text: exports.held_back_text(plans) })
-
-  var summaries = plans.map(((outlet, feed)) => summary(outlet, feed)), warnings = List<Text>()
-  if options.since?.path() is some(since) {
-    old_names = old_feed_names(since, folder)
-    for at, (outlet, feed) in plans {
+  last_run = options.since?.path()
+  old_names = if last_run is some(since) { old_feed_names(since, folder) } else { [] }
+  var outputs = List<Output>(), summaries = List<Text>()
+  for (outlet, feed) in plans {
+    outputs.push(feed_output(folder, outlet, feed))
+    var line = summary(outlet, feed)
+    if last_run is some(since) {
+      proof feeds.true_feed_has_no_clash(feed, stock_as_read, all_sales, outlet)
       changed = changes.between(load_old_feed(since, old_names, outlet), feed.listings())
       outputs.push(changes_output(folder, outlet, changed))
-      summaries[at] += "; {changes_summary(changed)}"
+      line += "; {changes_summary(changed)}"
     }
 
-    for output in outputs { check_outside(output.path, "{since}/feeds") }
-    known = plans.flat_map(((outlet, _)) => Format.all.map(format => feed_name(outlet, format)))
-    warnings = strays(old_names, known)
-      .map(name => "{since}/feeds/{name} belongs to no outlet, so nothing in it is withdrawn")
+    summaries.push(line)
   }
+
+  outputs.push(Output { path: "{folder}/catalog.html", text: catalog.page(items).text() })
+  outputs.push(Output { path: "{folder}/held-back.csv", text: exports.held_back_text(plans) })
 
   for output in outputs {
     check_not_same(options.stock.path(), output.path)
     check_not_same(options.outlets.path(), output.path)
     if options.sold is some(file) { check_not_same(file.path(), output.path) }
+    if last_run is some(since) { check_outside(output.path, "{since}/feeds") }
   }
 
   names = plans.map(((outlet, _)) => feed_name(outlet, outlet.format))
@@ -127,7 +140,11 @@ fn run(options: Options) {
 
   for line in summaries { Console.print(line) }
   if options.sold is not none { report_sales(sold_copies) }
-  for warning in warnings + leftovers { io.print_error("sahaf: {warning}") }
+  if last_run is some(since) {
+    report_old_strays(since, old_names, plans.map(((outlet, _)) => outlet))
+  }
+
+  for warning in leftovers { io.print_error("sahaf: {warning}") }
 }
 
 fn old_feed_names(since: Path, out: Path) -> List<Text> {
@@ -139,6 +156,8 @@ fn old_feed_names(since: Path, out: Path) -> List<Text> {
 }
 
 fn load_old_feed(since: Path, names: [Text], outlet: Outlet) -> List<Listing> {
+  claim if succeeds { changes.has_no_clash(result) }
+
   match Format.all.filter(format => names.has(feed_name(outlet, format))) {
     [] => []
     [format] =>
@@ -202,6 +221,15 @@ fn leftover_changes(folder: Path, written: [Text]) -> List<Text> {
   }
 
   strays(names, written).map(name => "changes/{name} wasn't written by this run")
+}
+
+fn report_old_strays(since: Path, names: [Text], all: [Outlet]) {
+  known = all.flat_map(outlet => Format.all.map(format => feed_name(outlet, format)))
+  for name in strays(names, known) {
+    io.print_error(
+      "sahaf: {since}/feeds/{name} belongs to no outlet, so nothing in it is withdrawn"
+    )
+  }
 }
 
 fn strays(names: [Text], known: [Text]) -> List<Text> {

@@ -74,9 +74,15 @@ pub spec fn Stock.has_distinct_ids(self) -> Bool {
     and @sets.all_distinct(set => set.id)
 }
 
+pub spec fn Stock.has_no_shared_id(self) -> Bool {
+  every book in @copies {
+    every set in @sets { book.id != set.id }
+  }
+}
+
 // An unknown field is refused, since a misspelled "defects" would hide a copy's faults.
 pub fn read(source: [u8]) -> Stock {
-  claim if succeeds { result.has_distinct_ids() }
+  claim if succeeds { result.has_distinct_ids() and result.has_no_shared_id() }
 
   stock = json.decode_strict<Stock>(source)
   check_distinct(stock.editions.map(edition => edition.id))

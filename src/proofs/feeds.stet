@@ -73,3 +73,31 @@ proof fn members_have_it_once(id: Id, set: Id, books: [Book]) {
   claim books.filter(book => book.set == set).map(book => book.id).count_of(id)
     == Int(any book in books { book.id == id and book.set == set })
 }
+
+pub proof fn true_feed_has_no_clash(feed: Feed, stock: Stock, sold: Sales, outlet: Outlet) {
+  require stock.has_no_shared_id(), feed.is_true_to(stock, sold, outlet)
+  claim changes.has_no_clash(feed.sets + feed.singles)
+
+  prove every id: Id {
+    times_offered(id, feed.sets + feed.singles) <= 1
+      and times_listed(id, feed.sets + feed.singles) <= 1
+  } by {
+    true_feed_has_it_once(id, feed, stock, sold, outlet)
+  }
+
+  changes.distinct_rows_never_clash(feed.sets + feed.singles)
+}
+
+proof fn true_feed_has_it_once(id: Id, feed: Feed, stock: Stock, sold: Sales, outlet: Outlet) {
+  require stock.has_no_shared_id(), feed.is_true_to(stock, sold, outlet)
+  claim times_offered(id, feed.sets + feed.singles) <= 1
+  claim times_listed(id, feed.sets + feed.singles) <= 1
+
+  is_copy = any book in stock.copies { book.id == id }
+  is_set = any set in stock.sets { set.id == id }
+  singles_offer_themselves(id, feed.singles)
+  prove is_copy or every row in feed.sets { not row.copies.has(id) }
+  prove is_copy or every row in feed.singles { row.id != id }
+  prove is_set or every row in feed.sets { row.id != id }
+  prove is_copy or times_offered(id, feed.sets) == 0
+}
