@@ -57,3 +57,4 @@ None.
 - Changes are withdrawals in the old feed's order, then updates and then additions in the new feed's. A listing whose `copies` differ, even just in their order, is withdrawn and added.
 - An old feed has to have a feed's fields and no others, in a feed's order if it's CSV, and each listing needs a copy. Its texts are compared exactly as they were written, and its numbers by value.
 - An old feed of no outlet, and a file in changes/ that the run didn't write, are pointed out but not deleted. As among the feeds, a name that starts with a dot is passed over.
+- `--out` may be a folder inside the `--since` folder, but the run is refused if any of its files would land among the old feeds.

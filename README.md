@@ -10,8 +10,39 @@ Writes secondhand book listings for several outlets, from one description of eac
 | feeds/NAME.csv or feeds/NAME.json | an outlet's feed, in Turkish |
 | catalog.html | a catalog to print from a browser, by title in Turkish alphabetical order |
 | held-back.csv | each copy and set that an outlet doesn't get, and why, with semicolons for a Turkish spreadsheet |
+| changes/NAME.csv or changes/NAME.json | with `--since`, what to withdraw, update and add at an outlet |
 
 It exits with 0 even if copies are held back, with 2 if an input is refused, in which case nothing is written, and with 3 if one of its files can't be written. If only its summary can't be printed, it exits with 101, or 141 for a closed pipe.
+
+## A seller's daily round
+On the first day, write the feeds and upload them whole:
+
+    tmp/main example/stock.json example/outlets.json --out tmp/mon
+
+When a copy or a set sells, leave it in the stock, and add its id to a file of sales. Then write to a new folder, and name the one that you last uploaded:
+
+    echo K5 >> tmp/sold.txt
+    tmp/main example/stock.json example/outlets.json --sold tmp/sold.txt --since tmp/mon --out tmp/tue
+
+K5 was a volume of the set T1, so pazar has to withdraw T1, and can add its volume K4 alone:
+
+    pazar: 4 listings; 1 copy and 1 set held back; 1 to withdraw, 0 to update, 1 to add
+    vitrin: 2 listings; 3 copies and 1 set held back; 0 to withdraw, 0 to update, 0 to add
+    1 copy sold
+
+Apply each file in tmp/tue/changes at its outlet, from the top down. Once they're all applied, the next run is `--since tmp/tue`. If you applied none, it's still `--since tmp/mon`. Either option also works alone.
+
+**`--sold FILE`** has every sale so far, in UTF-8, with one id on a line.
+- Selling a set sells all its copies. What's sold is in no feed, nor in the catalog or held-back.csv.
+- A set with only some copies sold is held back, and its other copies are offered alone if they have prices.
+- A copy that's sold more than once, by its own id or its set's, is named on standard error.
+- An id that isn't in the stock stops the run. If you clear out a sold volume along with its line, its set goes back on sale without it, so reprice the set first.
+
+**`--since FOLDER`** is only read. A file of changes is in its feed's form, with a first field `action`.
+- `withdraw` rows come first, and give the old listing. Then `update` and `add` rows give the new one. A listing whose `copies` differ is withdrawn and added.
+- An old feed may be in either format. If an outlet has none, everything is added.
+- The run stops if FOLDER has no feeds folder or is the `--out` folder. So it does if an outlet has old feeds in both formats, or one that can't be read, isn't in a feed's form, or has an id or a copy twice.
+- An old feed that belongs to no outlet is named on standard error, and its listings are yours to withdraw. A file in changes/ that the run didn't write is named too, so don't upload it.
 
 ## The stock
 See [example/stock.json](example/stock.json). It has three lists, and every entry has an `id` of one word.
@@ -55,22 +86,29 @@ Title case lowers capitals only in a text that's all capitals. There, three or m
 - C, D and M don't count, so "XCII" becomes "Xcıı". Nor is a numeral checked, so "ILI" stays in capitals.
 
 ## What's proved, and what's tested
-The proofs start from the stock and the outlets as they've been read. They end at the rows that the command hands over to be written as CSV, JSON or HTML. `Feed.is_true_to`, in [src/feeds.stet](src/feeds.stet), is the place to start reading them.
+The proofs start from the stock, the outlets, the sales and the old feeds as they've been read. They end at the rows that the command hands over to be written as CSV, JSON or HTML. `Feed.is_true_to`, in [src/feeds.stet](src/feeds.stet), is the place to start reading them.
 
 Proved, for every feed:
-- **Nothing vanishes or is offered twice.** Each copy is in just one listing, alone or in a set, or else is held back once. Each set is listed once or held back once.
+- **Nothing vanishes or is offered twice.** Each unsold copy is in just one listing, alone or in a set, or else is held back once. Each unsold set is listed once or held back once.
+- **What's sold isn't offered.** A sold copy is in no listing, alone or in a set, and isn't held back. Nor is a sold set.
 - **A listing is of what the seller described.** It's of one copy, or of all the copies that name a set and no others, at the seller's price. The rules below are about the grades, defects and volumes that the seller gave those copies.
 - **No grade is improved.** A listing's grade is on the outlet's scale, and promises no more than any of its copies has.
-- **No missing volume is overlooked.** A work has the highest `volume_count` that the copy, its edition or its set gives, or one volume if none does and the copy names none. No copy is offered alone with a lower count than another in its set, or as a whole work when another there has a further volume. Copies outside its set aren't consulted. A set's copies have the same authors and their editions the same title, which is all that tells works apart.
+- **No missing volume is overlooked.** A work has the highest `volume_count` that the copy, its edition or its set gives, or one volume if none does and the copy names none. No copy is offered alone with a lower count than another in its set, or as a whole work when another there has a further volume. Sold copies count in this. Copies outside its set aren't consulted. A set's copies have the same authors and their editions the same title, which is all that tells works apart.
 - **Every fault is disclosed.** A title ends with the warning whenever pages or volumes are missing. A description starts with sentences that name exactly the missing volumes, and each defect with its detail and, among several copies, its volume. They also say so whenever two of a set's copies differ in publisher, translator or language.
 - **No printing comes from another year.** A listing's `printing` field is the one that its seller gave it, or else that of an edition which isn't of another year. A set that gives none has one only if all its copies have it, and they aren't all of one year that differs from the set's.
 - **A title fits its limit in whole words.** Each word is whole, or is its entry in the list of abbreviations, an author's initial or `…`. The title starts with the first word of the book's own, or its abbreviation, and gives its volumes, which it calls a "Takım" only if none is missing. "İmzalı" is added only if the author signed one of its copies, and "1. Baskı" only if its `printing`, as inherited, is 1.
 - **A change of case keeps every letter.** A dotted İ or i stays dotted, and a dotless I or ı stays dotless.
 
-Proved, for the catalog: it has each set that's for sale once, each copy that's for sale outside those sets once, and nothing else, in the order of the titles' sort keys. That the keys follow the Turkish alphabet is only tested, against a model.
+Proved, for the catalog: it has each set that's for sale once, each copy that's for sale outside those sets once, and nothing else, in the order of the titles' sort keys. No entry has a sold copy. That the keys follow the Turkish alphabet is only tested, against a model.
+
+Proved, for each outlet's changes (`lead_safely`, in [src/changes.stet](src/changes.stet)):
+- **They end at the new feed.** Applied to the old feed, they give exactly the new one's listings, and touch none that's unchanged.
+- **They're safe row by row.** No row puts up a copy that another listing is offering at that step. A withdrawal gives a listing that's there, an update replaces one with the same copies, and an addition's id is free.
 
 Only tested:
 - reading the files, which includes refusing a price with a third digit after the point, tidying their text, and writing the feeds, held-back.csv and the catalog's page, with its headings, grades and faults;
+- reading the sales and the old feeds, finding an outlet's old feed, writing the changes, and their exact order;
+- the summary, the warnings and the refusals, and that the `--since` folder is left as it was;
 - a listing's seller, and inheriting its title, authors and other details, including that a printing is inherited where it should be;
 - that what can be sold is for sale, that what an outlet can take is listed, and the reason that's given otherwise;
 - the order of the faults, that a set whose volumes match isn't said to be mixed, and what a description says after its faults, such as the printing;
@@ -80,4 +118,4 @@ Only tested:
 - which letters get capitals, and the catalog's ties;
 - categories, required fields, and the limits of a listing's fields other than its title.
 
-A script checks the rules again on the files written for some 16,000 random copies. A run on 325,000 copies and three outlets took 7 seconds and 1.9 GB.
+A script checks the rules again on the files written for some 16,000 random copies, and on a second day's sales and changes. A run on 325,000 copies and three outlets took about 14 seconds and 1.9 GB, with or without `--sold` and `--since`.
