@@ -54,17 +54,7 @@ pub proof fn distinct_rows_never_clash(feed: [Listing]) {
         if other.copies.has(id) { at == other_at }
       }
     }
-  } by {
-    one_row_has_it(id, feed, at, other_at)
   }
-}
-
-proof fn one_row_has_it(id: Id, feed: [Listing], at: Int, other_at: Int) {
-  require 0 <= at < feed.size, 0 <= other_at < feed.size
-  require feed.sum(row => row.copies.count_of(id)) <= 1
-  claim if feed[at].copies.has(id) and feed[other_at].copies.has(id) { at == other_at }
-
-  sum_without(feed, at, row => row.copies.count_of(id))
 }
 
 pub proof fn checked_rows_never_clash(feed: [Listing]) {
