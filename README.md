@@ -118,4 +118,4 @@ Only tested:
 - which letters get capitals, and the catalog's ties;
 - categories, required fields, and the limits of a listing's fields other than its title.
 
-A script checks the rules again on the files written for some 16,000 random copies, and on a second day's sales and changes. A run on 325,000 copies and three outlets took about 14 seconds and 1.9 GB, with or without `--sold` and `--since`.
+A script checks the rules again on the files written for some 16,000 random copies, and on a second day's sales and changes. A run on 325,000 copies and three outlets took 12 to 17 seconds and 1.9 GB, with or without `--sold` and `--since`.
