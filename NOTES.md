@@ -1,11 +1,11 @@
 # Notes
 
 ## Open questions
-None.
+- What should happen when a banned word is in a fault's sentence, as in "Su hasarı: kargo sırasında ıslandı."? The ticket leaves out each sentence that has one, but rules 2 and 10 say that a buyer is always told of faults. For now the copy or set is held back from that outlet, with a reason that names the word, so that the seller can reword it. An outlet that bans one of the program's own words for a fault, such as "eksik", gets nothing whose faults need that word.
 
 ## Rules that must always hold
 1. No outlet shows my copy in a better grade than I gave it, or my set in a better grade than its worst volume.
-2. A buyer is always told of missing pages, missing volumes and every other defect. If there's no room to say so, the copy isn't listed.
+2. A buyer is always told of missing pages, missing volumes and every other defect. If there's no room to say so, or that takes a word that the outlet bans, the copy isn't listed there.
 3. A title is never longer than the outlet allows, no word in it is cut, and it keeps its first word and its volume.
 4. A change of case never turns a dotted İ or i into a dotless I or ı, or the other way round.
 5. No feed offers my copy twice, as it would if it were both alone and in a set. A set has all the copies that name it.
@@ -13,10 +13,12 @@ None.
 7. The catalog is in Turkish alphabetical order, and has each thing for sale once.
 8. No book is offered at a price that was written with more than two digits after the point.
 9. No copy takes its printing from an edition of another year.
-10. A buyer is always told when a set's volumes differ in publisher, translator or language. If there's no room to say so, the set isn't listed.
+10. A buyer is always told when a set's volumes differ in publisher, translator or language. If there's no room to say so, or that takes a word that the outlet bans, the set isn't listed there.
 11. No feed or catalog offers a copy that I've sold, alone or in a set.
 12. Applying an outlet's changes to its old feed gives exactly the new feed's listings, and touches none that's unchanged.
 13. If the changes are applied row by row, no copy is offered twice at any step.
+14. No description in a feed has a word that its outlet bans.
+15. Banning words doesn't change a description that had none of them.
 
 ## Other rules
 - An unknown field, a value of the wrong form or an id that's used twice stops the whole run, since a misspelled field could hide a fault. Copies and sets can't share an id. An id can't have a space or an invisible character, and two that differ only in how an accent was typed count as one used twice.
@@ -39,8 +41,11 @@ None.
 - In a name, only a numeral of I, V and X keeps the word before it whole, as in "Henry VIII". An L doesn't, so "Samuel L Jackson" can become "S. L Jackson".
 - Only a text's last word makes it an institution, so the translators "Türk Dil Kurumu, Azra Erhat" can become "T. D. Kurumu, A. Erhat".
 - Punctuation around an institution's last word is ignored, so "Türk Dil Kurumu." stays whole too.
-- After the faults, a description has whichever whole sentences fit: signatures, the full title, the authors, the edition's details, and then the seller's note.
-- A set's title says "İmzalı" if its author signed any volume, and the description says which if it has room.
+- After the faults, a description has whichever whole sentences fit and have no banned word: signatures, the full title, the authors, the edition's details, and then the seller's note. Room that a ban frees is given out in that order too, so a sentence that now fits can push out a later one.
+- An accent belongs to the word that it follows, even if Unicode has no single character for the pair. An apostrophe of any shape ends a word, and so does an invisible character, such as a soft hyphen.
+- An entry of `banned_words` can't have anything around its word, even a space.
+- If faults both lack room and have a banned word, the reason that's given is the word. It's the first one in them, as it's written there.
+- A set's title says "İmzalı" if its author signed any volume, and the description says which if that sentence fits and has no banned word.
 - Foreign words get Turkish case, so an outlet that wants capitals gets "OLİVER TWİST".
 - Title case lowers capitals only in a text that's all capitals, and then spares Roman numerals of I, V, X and L, and words without vowels, apart from honorifics such as "Dr." and "Hz.". It lowers conjunctions and particles such as "ve" and "mi" in any text, unless they come first.
 - Text is put in Unicode's composed form, with single spaces. Marks that change its direction are dropped, and so are words that show nothing. A character is a code point.
