@@ -1,5 +1,6 @@
 // Helpers that several modules' tests share.
 import unicode
+import ./bans { Word }
 import ./line { Line }
 import ./offers { Items, Offer }
 import ./outlets { Outlet }
@@ -7,6 +8,10 @@ import ./sales { Sales }
 import ./stock { Stock }
 
 pub fn line(text: Str) -> Line { Line.read(text) else panic("a test's line isn't blank") }
+
+pub fn banning(entries: [Str]) -> Set<Word> {
+  Set.of(entries.map(entry => Word.read(entry) else panic("a test's entry is one word")))
+}
 
 const usual_editions = `
   {"id": "novel", "title": "Saatleri Ayarlama Enstitüsü", "authors": ["Ahmet Hamdi Tanpınar"],

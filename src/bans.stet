@@ -1,0 +1,57 @@
+// The words that an outlet bans, and how they're found in a text.
+import unicode
+import ./turkish
+
+// Two are equal if they differ only in case, or in how their accents were typed.
+pub type Word { folded: Text }
+
+pub Word is Equal
+
+pub Word is Shown {
+  fn text(self) -> Text { @folded }
+}
+
+pub Word is FromText {
+  misfit = "has to be exactly one word, of letters and digits"
+
+  fn read(text: Str) -> Word? {
+    if words_in(text) == [text] { fold(text) } else { none }
+  }
+}
+
+// Returns the first banned word, as the text has it.
+pub fn first_in(text: Str, banned: Set<Word>) -> Text? {
+  if banned.is_empty() { return none }  // An outlet that bans nothing doesn't pay for the search.
+  words_in(text).first_where(word => banned.has(fold(word)))
+}
+
+fn words_in(text: Str) -> List<Text> {
+  chars = text.char_list()
+  var words = List<Text>(), start = 0
+  for at, c in chars {
+    if is_letter_or_digit(c) or at > start and is_accent(c) { continue }
+    if at > start { words.push(Text.from_chars(chars[start..at])) }
+    start = at + 1
+  }
+
+  if start < chars.size { words.push(Text.from_chars(chars[start..])) }
+  words
+}
+
+// Unicode counts one of the apostrophes as a letter.
+fn is_letter_or_digit(c: Char) -> Bool {
+  unicode.is_letter(c) and not turkish.is_apostrophe(c) or unicode.is_digit(c)
+}
+
+// The invisible mark that makes a character an emoji isn't an accent.
+fn is_accent(c: Char) -> Bool {
+  unicode.category(c) is :nonspacing_mark | :spacing_mark and not unicode.is_default_ignorable(c)
+}
+
+fn fold(word: Str) -> Word {
+  // As in a Line, an i loses the second dot that other software gives it.
+  small = turkish.lower(unicode.nfc(word)).replace("i\u{307}", "i")
+
+  // Some small letters have two forms, as σ and ς, and some compose where their capitals don't.
+  Word { folded: unicode.nfc(unicode.fold_simple(small)) }
+}
