@@ -19,10 +19,18 @@ pub Word is FromText {
   }
 }
 
+pub data Banned { words: Set<Word> = Set() }
+
+// It's read from a list, since reading a Set would refuse a repeated word.
+pub Banned is StandIn {
+  fn stand_in(self) -> List<Word> { @words.keys() }
+  fn from_stand_in(take entries: List<Word>) -> Banned? { Banned { words: Set.of(entries) } }
+}
+
 // Returns the first banned word, as the text has it.
-pub fn first_in(text: Str, banned: Set<Word>) -> Text? {
-  if banned.is_empty() { return none }  // An outlet that bans nothing doesn't pay for the search.
-  words_in(text).first_where(word => banned.has(fold(word)))
+pub fn first_in(text: Str, banned: Banned) -> Text? {
+  if banned.words.is_empty() { return none }  // This only saves time.
+  words_in(text).first_where(word => banned.words.has(fold(word)))
 }
 
 fn words_in(text: Str) -> List<Text> {

@@ -1,4 +1,5 @@
 // A listing's description: first every fault, and then as much else as there's room for.
+import ./bans { Banned }
 import ./lengths { Limit, is_within }
 import ./offers { Offer }
 import ./stock { Book, Defect }
@@ -55,17 +56,22 @@ spec fn points_to(place: [u8], offer: Offer, book: Book) -> Bool {
   }
 }
 
-// Returns none if there's no room for all of the faults.
-pub fn fit(offer: Offer, limit: Limit?) -> Text? {
-  claim (result is none) == (limit is some(given) and not is_within(disclosure(offer), given))
+// Returns none if the faults have a banned word, or there's no room for all of them. Any other
+// sentence can be left out.
+pub fn fit(offer: Offer, limit: Limit?, banned: Banned = Banned {}) -> Text? {
+  claim (result is none)
+    == (bans.first_in(disclosure(offer), banned) is not none
+      or limit is some(given) and not is_within(disclosure(offer), given))
   claim if result is some(text) { text.starts_with(disclosure(offer)) }
   claim if result is some(text) { discloses(text, offer) }
   claim if result is some(text) and limit is some(given) { is_within(text, given) }
 
   var text = disclosure(offer)
   if limit is some(given) and not given.allows(text) { return none }
+  if bans.first_in(text, banned) is not none { return none }
 
   for extra in signatures(offer) + facts(offer) + notes(offer) {
+    if bans.first_in(extra, banned) is not none { continue }
     longer = if text.is_empty() { extra } else { text + " " + extra }
     if limit is none or limit is some(given) and given.allows(longer) { text = longer }
   }

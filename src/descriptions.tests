@@ -1,4 +1,4 @@
-import ./helpers { book, items_of, offer_of }
+import ./helpers { banning, book, items_of, offer_of }
 
 fn within(max: Int) -> Limit { Limit { max, unit: :characters } }
 
@@ -21,6 +21,26 @@ test "whole sentences are dropped, but never a fault" {
   expect fit(worn_copy(), within(57)) == "Eksik sayfa: 33-48. Sararma. Saatleri Ayarlama Enstitüsü."
   expect fit(worn_copy(), within(28)) == "Eksik sayfa: 33-48. Sararma."
   expect fit(worn_copy(), within(27)) is none
+}
+
+test "a sentence with a banned word goes whole, and the others keep their order" {
+  expect fit(worn_copy(), none, banning(["cimcoz", "baskı", "remzi"]))
+    == "Eksik sayfa: 33-48. Sararma. Saatleri Ayarlama Enstitüsü. Ahmet Hamdi Tanpınar. 1961. "
+      + "Satıcı notu: Nadir!"
+}
+
+test "a fault is never dropped for a banned word" {
+  expect fit(worn_copy(), none, banning([each("eksik", "48", "sararma")])) is none
+}
+
+test "at every limit, a ban changes just the descriptions that had its word" {
+  word = each("Cimcoz", "Ayarlama", "Hamdi", "1961", "Nadir", "Kargo")
+  offer = worn_copy()
+  for max in 28..190 {
+    usual = fit(offer, within(max)) else panic("the faults fit")
+    changed = fit(offer, within(max), banning([word])) else panic("the faults are allowed")
+    expect not changed.contains(word) and (changed == usual) == not usual.contains(word)
+  }
 }
 
 test "a set says which volumes are missing, and which has each fault" {

@@ -1,6 +1,6 @@
 // Helpers that several modules' tests share.
 import unicode
-import ./bans { Word }
+import ./bans { Banned, Word }
 import ./line { Line }
 import ./offers { Items, Offer }
 import ./outlets { Outlet }
@@ -9,8 +9,9 @@ import ./stock { Stock }
 
 pub fn line(text: Str) -> Line { Line.read(text) else panic("a test's line isn't blank") }
 
-pub fn banning(entries: [Str]) -> Set<Word> {
-  Set.of(entries.map(entry => Word.read(entry) else panic("a test's entry is one word")))
+pub fn banning(entries: [Str]) -> Banned {
+  words = entries.map(entry => Word.read(entry) else panic("a test's entry is one word"))
+  Banned { words: Set.of(words) }
 }
 
 const usual_editions = `

@@ -1,6 +1,7 @@
 // An offer as one outlet shows it.
 import json { Json }
 import ./abbreviations
+import ./bans
 import ./descriptions
 import ./details { Details }
 import ./grades
@@ -44,6 +45,7 @@ pub type Refusal =
   | no_category(Line?)
   | title_too_long
   | faults_too_long
+  | faults_banned(word: Text)
   | field_unknown(Field)
   | field_too_long(Field)
 
@@ -55,6 +57,7 @@ pub fn Refusal.message(self) -> Text {
     :title_too_long =>
       "its title can't fit without cutting a word or dropping the volume or a warning"
     :faults_too_long => "its faults don't all fit in the description"
+    :faults_banned(word) => "its faults have the word {word}, which the outlet bans"
     :field_unknown(field) => "the outlet requires {field.name}, which isn't given"
     :field_too_long(field) => "the outlet requires {field.name}, which doesn't fit"
   }
@@ -91,8 +94,8 @@ pub fn list(offer: Offer, outlet: Outlet) -> Listing {
   category = outlet.category_for(known.category) else fail Refusal.no_category(known.category)
   title =
     title_words.fit(offer, outlet.title_case, limits.of_title()) else fail Refusal.title_too_long
-  description =
-    descriptions.fit(offer, limits.of(limits.description)) else fail Refusal.faults_too_long
+  description = descriptions.fit(offer, limits.of(limits.description), outlet.banned_words)
+    else fail why_undisclosed(offer, outlet)
 
   translators: List<Line> = if known.translator is some(name) { [name] } else { [] }
   listing = Listing {
@@ -121,6 +124,13 @@ pub fn list(offer: Offer, outlet: Outlet) -> Listing {
   }
 
   listing
+}
+
+fn why_undisclosed(offer: Offer, outlet: Outlet) -> Refusal {
+  match bans.first_in(descriptions.disclosure(offer), outlet.banned_words) {
+    some(word) => :faults_banned(word)
+    none => :faults_too_long
+  }
 }
 
 fn is_known(field: Field, known: Details) -> Bool {

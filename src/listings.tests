@@ -50,6 +50,15 @@ test "a copy is refused before its missing pages go unmentioned" {
   ) fails Refusal.faults_too_long
 }
 
+test "a copy is refused if its faults have a banned word, whether or not they fit" {
+  damp = novel(`, "defects": [{"kind": "water_damage", "detail": "Kargo ya da posta"}]`)
+  limits = each(`"title": 80`, `"title": 80, "description": 5`)
+  expect list(
+    damp,
+    outlet_with(limits, `, "banned_words": ["posta", "kargo"]`),
+  ) fails Refusal.faults_banned("Kargo")
+}
+
 test "each required field has to be known" {
   field = each(Field.all)
   outlet = outlet_with(fields: ", \"required\": [\"{field.name}\"]")

@@ -580,3 +580,131 @@ test "two runs at once don't leave one's changes beside the other's feeds" with 
     check_concurrent(since_old, "{since_old} --sold sold")
   })
 }
+
+const semaver = `{"id": "semaver", "title": "Semaver", "authors": ["Sait Faik"]}`
+
+const two_volumes =
+  `{"id": "memed", "title": "İnce Memed", "authors": ["Yaşar Kemal"], "volume_count": 2}`
+
+fn pazar_banning(words: List<Text>, limits: Str = `"title": 80`) -> Text {
+  outlet("pazar", limits, ", \"banned_words\": {json.encode(words)}")
+}
+
+// Copies of Semaver with these notes, from K1 on.
+fn noted(notes: [Text?]) -> List<Text> {
+  List.filled_by(notes.size, at => {
+    book("K{at + 1}", "semaver", "\"price\": 90, \"note\": {json.encode(notes[at])}")
+  })
+}
+
+test "a note with a banned word is left out at just that outlet" with scenarios {
+  with_example(() => {
+    copies =
+      noted(["Temiz kopya. WhatsApp'tan yazın", "Kargosu bizden", "KARGO/posta bedava", none])
+    vitrin = outlet("vitrin").replace("csv", "json")
+    write_inputs(semaver, copies, "", [pazar_banning([]), vitrin])
+    counts = "4 listings; 0 copies and 0 sets held back"
+    expect run_command("stock outlets --out mon")
+      == CommandResult { stdout: "pazar: {counts}\nvitrin: {counts}\n" }
+
+    write_inputs(semaver, copies, "", [pazar_banning(["whatsapp", "kargo", "Kargo"]), vitrin])
+    expect run_command("stock outlets --out o --since mon") == CommandResult {
+      stdout: "pazar: {counts}; 0 to withdraw, 2 to update, 0 to add\n"
+        + "vitrin: {counts}; 0 to withdraw, 0 to update, 0 to add\n",
+    }
+
+    bare = "Semaver. Sait Faik."
+    expect column("pazar", "description")
+      == [bare, "{bare} Satıcı notu: Kargosu bizden.", bare, bare]
+    expect usual_files("o")[1..] == usual_files("mon")[1..]
+    for note in ["Temiz kopya. WhatsApp'tan yazın.", "KARGO/posta bedava."] {
+      expect saved("o/feeds/vitrin.json").contains(note)
+    }
+  })
+}
+
+test "banned words match by Turkish rules, and may be numbers" with scenarios {
+  with_example(() => {
+    copies = noted([
+      "İNDİRİM yapılır", "INDIRIM yapılır", "Pazarlık olur", "Kapıda ödeme", "Tel: 0532-111",
+      "Raf 05321",
+    ])
+    pazar = pazar_banning(["indirim", "PAZARLIK", "o\u{308}deme", "0532"])
+    expect run_on(semaver, copies, "", [pazar]).exit_code == 0
+    expect column("pazar", "description")
+      == ["", " Satıcı notu: INDIRIM yapılır.", "", "", "", " Satıcı notu: Raf 05321."].map(
+        note => "Semaver. Sait Faik.{note}"
+      )
+  })
+}
+
+test "a note takes the room of a banned sentence that the program wrote" with scenarios {
+  with_example(() => {
+    edition = semaver.replace("}", `, "isbn": "9789750807140"}`)
+    pazar = pazar_banning(["ISBN"], `"title": 80, "description": 45`)
+    expect run_on(edition, noted(["Temiz kopya"]), "", [pazar]).exit_code == 0
+    expect column("pazar", "description") == ["Semaver. Sait Faik. Satıcı notu: Temiz kopya."]
+    expect column("pazar", "isbn") == ["9789750807140"]
+  })
+}
+
+test "a set loses just the note that has a banned word" with scenarios {
+  with_example(() => {
+    copies = [
+      book("K1", "memed", `"price": 90, "set": "T1", "volumes": [1], "note": "Kargo bedava"`),
+      book("K2", "memed", `"price": 90, "set": "T1", "volumes": [2], "note": "Ayracı içinde"`),
+    ]
+    expect run_on(two_volumes, copies, `{"id": "T1", "price": 150}`, [
+      pazar_banning(["kargo"]),
+    ]).exit_code == 0
+    expect column("pazar", "description")
+      == ["İnce Memed. Yaşar Kemal. Satıcı notu (2. cilt): Ayracı içinde."]
+  })
+}
+
+test "a description may end up empty, while the other fields keep the word" with scenarios {
+  with_example(() => {
+    edition = `{"id": "hava", "title": "Hava Kargo Taşımacılığı", "publisher": "Kargo Yayınları"}`
+    pazar = outlet("pazar", fields: `, "banned_words": ["kargo"], "required": ["publisher"]`)
+    expect run_on(edition, [shop_book("K1", "hava", `"price": 90`)], "", [pazar]).exit_code == 0
+    expect saved("o/feeds/pazar.csv").lines()[1..] == [
+      "K1,Ada Sahaf,Hava Kargo Taşımacılığı - Kargo Yayınları,,,Kargo Yayınları,,,,,,,Kitap,İyi,90.00,,K1",
+    ]
+    expect run_command("stock outlets --out next --since o") == CommandResult {
+      stdout: "pazar: 1 listing; 0 copies and 0 sets held back; 0 to withdraw, 0 to update, 0 to add\n",
+    }
+  })
+}
+
+test "an entry that isn't one word is refused, and nothing is written" with scenarios {
+  with_example(() => {
+    words: List<Text> = each(["kargo", "kapıda ödeme"], [""])
+    expect run_on(semaver, noted([none]), "", [pazar_banning(words)]) == refusal(
+      "outlets: \"[0].banned_words[{words.size - 1}]\": "
+        + "has to be exactly one word, of letters and digits"
+    )
+    expect read_file("o/feeds/pazar.csv") is none
+  })
+}
+
+test "what has a banned word in its faults is held back from just that outlet" with scenarios {
+  with_example(() => {
+    copies = [
+      book("K1", "memed", `"price": 90, "set": "T1", "volumes": [1], "publisher": "Can"`),
+      book("K2", "memed", `"price": 90, "set": "T1", "volumes": [2], "publisher": "Cem"`),
+      book(
+        "K3",
+        "semaver",
+        `"price": 90, "defects": [{"kind": "stains", "detail": "kargo etiketi"}]`,
+      ),
+    ]
+    both = [pazar_banning(["kargo", "yayınevi"]), outlet("vitrin")]
+    expect run_on("{two_volumes}, {semaver}", copies, `{"id": "T1", "price": 150}`, both).exit_code
+      == 0
+    expect held_back("o") == [
+      "pazar T1: its faults have the word yayınevi, which the outlet bans",
+      "pazar K3: its faults have the word kargo, which the outlet bans",
+    ]
+    expect column("pazar", "id") == ["K1", "K2"] and column("vitrin", "id") == ["T1", "K3"]
+  })
+}

@@ -1,5 +1,6 @@
 // The outlets file, which has each outlet's categories, grades, required fields and limits.
 import json { Json }
+import ./bans { Banned }
 import ./details { Positive }
 import ./grades { OutletGrade }
 import ./lengths { Limit, Unit }
@@ -46,6 +47,7 @@ pub data Outlet is Json {
   limits: Limits,
   title_case: Case = :as_written,
   takes_sets: Bool = true,
+  banned_words: Banned = Banned {},
 }
 
 pub type Invalid =

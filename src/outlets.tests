@@ -1,4 +1,4 @@
-import ./helpers { line }
+import ./helpers { banning, line }
 
 fn outlet_json(fields: Str = "", name: Str = "pazar", grades: Str = "") -> Text {
   "\{\"name\": \"{name}\", \"format\": \"csv\", \"limits\": \{\"title\": 60}, \"grades\": [{grades}]{fields}}"
@@ -38,4 +38,10 @@ test "rules that could be read two ways are refused" {
     outlet_json(`, "categories": {"Şiir": "1", "ŞİİR": "2"}`)
   ) fails Invalid.repeated_category("pazar", "ŞİİR")
   expect read_one(outlet_json(`, "require": ["isbn"]`)) fails json.Error { .. }
+}
+
+test "banned words may be left out, empty or repeated" {
+  expect read_one(outlet_json(each("", `, "banned_words": []`))).banned_words == banning([])
+  expect read_one(outlet_json(`, "banned_words": ["kargo", "Kargo", "kargo"]`)).banned_words
+    == banning(["kargo"])
 }
