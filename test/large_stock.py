@@ -261,3 +261,36 @@ for outlet, old, summary in zip(outlets, old_feeds, run.stdout.splitlines()):
 
 assert sorted(re.findall(r" · Ada · (.*?)</span>", read("catalog.html", "next"))) == sorted(
     on_offer(lambda id: is_for_sale(id) and not any(times_sold[book["id"]] for book in books_of(id))))
+
+
+# On the third day, every outlet bans some of the sellers' words and the program's, of which one is a fault's.
+BANNED = {"ışık", "izmir", "kâğıt", "1987", "baskı", "leke"}
+with open("outlets.json", "w") as file:
+    json.dump([{**outlet, "banned_words": [*map(upper, sorted(BANNED))]} for outlet in outlets], file)
+subprocess.run([os.environ["PROGRAM"], *"stock.json outlets.json --out third --sold sold.txt".split()],
+               check=True, capture_output=True)
+
+
+def is_allowed(row):
+    return BANNED.isdisjoint(re.findall(r"\w+", lower(row.get("description", ""))))
+
+
+held = list(csv.DictReader(read("held-back.csv", "third").splitlines(), delimiter=";"))
+for outlet in outlets:
+    old, new = ({row["id"]: row for row in load_rows(f"{folder}/feeds/{outlet['name']}.{outlet['format']}")}
+                for folder in ["next", "third"])
+    places = [id for row in new.values() for id in {row["id"], *row["copies"]}]
+    assert sorted(places + [row["id"] for row in held if row["outlet"] == outlet["name"]]) == sorted(unsold)
+
+    for id, row in new.items():
+        assert is_allowed(row), row
+        check_disclosure(row.get("description", ""), books_of(id))
+
+    for id, was in old.items():
+        if "stains" in defect_kinds(books_of(id)):
+            assert id not in new, was
+        else:
+            assert (new[id] == was) == is_allowed(was), was
+            assert {**new[id], "description": ""} == {**was, "description": ""}, was
+
+assert read("catalog.html", "third") == read("catalog.html", "next")
