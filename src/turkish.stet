@@ -20,7 +20,7 @@ spec fn small_of(code: Int) -> Int {
   if char_of(code) is some(c) { Int(lower_char(c)) } else { code }
 }
 
-spec fn char_of(code: Int) -> Char? {
+pub spec fn char_of(code: Int) -> Char? {
   if 0 <= code <= 0x10_ffff { Char.of(u32(code)) } else { none }
 }
 
