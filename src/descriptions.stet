@@ -1,4 +1,6 @@
 // A listing's description: first every fault, and then as much else as there's room for.
+part proofs/descriptions
+
 import ./bans { Banned }
 import ./lengths { Limit, is_within }
 import ./offers { Offer }
@@ -56,21 +58,44 @@ spec fn points_to(place: [u8], offer: Offer, book: Book) -> Bool {
   }
 }
 
+// The text, followed in order by each sentence that has no banned word and still fits.
+spec fn filled(text: Str, sentences: [Text], limit: Limit?, banned: Banned) -> [u8] {
+  claim is_utf8(result)
+
+  last = sentences.last() else return text
+  before = filled(text, sentences[..sentences.size - 1], limit, banned)
+  longer: [u8] = if before.is_empty() { last } else { before + " " + last }
+  if banned.are_in(last) or limit is some(given) and not is_within(longer, given) {
+    before
+  } else {
+    longer
+  }
+}
+
 // Returns none if the faults have a banned word, or there's no room for all of them. Any other
 // sentence can be left out.
 pub fn fit(offer: Offer, limit: Limit?, banned: Banned = Banned {}) -> Text? {
   claim (result is none)
-    == (bans.first_in(disclosure(offer), banned) is not none
+    == (banned.are_in(disclosure(offer))
       or limit is some(given) and not is_within(disclosure(offer), given))
   claim if result is some(text) { text.starts_with(disclosure(offer)) }
   claim if result is some(text) { discloses(text, offer) }
   claim if result is some(text) and limit is some(given) { is_within(text, given) }
+  claim if result is some(text) {
+    text == filled(disclosure(offer), extras(offer), limit, banned)
+  }
+
+  claim if result is some(text) { not banned.are_in(text) } by {
+    filling_adds_no_banned_word(disclosure(offer), extras(offer), limit, banned)
+  }
 
   var text = disclosure(offer)
   if limit is some(given) and not given.allows(text) { return none }
   if bans.first_in(text, banned) is not none { return none }
 
-  for extra in signatures(offer) + facts(offer) + notes(offer) {
+  for at, extra in extras(offer) {
+    invariant text == filled(disclosure(offer), extras(offer)[..at], limit, banned)
+
     if bans.first_in(extra, banned) is not none { continue }
     longer = if text.is_empty() { extra } else { text + " " + extra }
     if limit is none or limit is some(given) and given.allows(longer) { text = longer }
@@ -78,6 +103,17 @@ pub fn fit(offer: Offer, limit: Limit?, banned: Banned = Banned {}) -> Text? {
 
   text
 }
+
+// A description that had no banned word stays exactly as it was.
+pub proof fn ban_spares_the_rest(offer: Offer, limit: Limit?, banned: Banned) {
+  claim if fit(offer, limit) returns some(usual) and fit(offer, limit, banned) returns now {
+    banned.are_in(usual) or now == usual
+  } by {
+    filling_is_the_same(disclosure(offer), extras(offer), limit, banned)
+  }
+}
+
+fn extras(offer: Offer) -> List<Text> { signatures(offer) + facts(offer) + notes(offer) }
 
 pub fn disclosure(offer: Offer) -> Text {
   claim discloses(result, offer)

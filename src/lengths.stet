@@ -4,7 +4,7 @@ import ./details { Positive }
 pub type Unit = characters | bytes
 pub data Limit { max: Positive, unit: Unit }
 
-pub spec fn is_within(text: Str, limit: Limit) -> Bool {
+pub spec fn is_within(text: [u8], limit: Limit) -> Bool {
   if limit.unit is :bytes { text.size <= limit.max } else { text.char_count() <= limit.max }
 }
 

@@ -72,7 +72,7 @@ spec fn is_fairly_graded(listing: Listing, offer: Offer, outlet: Outlet) -> Bool
 }
 
 // The listing is of this offer, doesn't flatter it, has a title that fits in whole words, and
-// discloses its faults.
+// discloses its faults in a description that has no banned word.
 pub spec fn is_faithful(listing: Listing, offer: Offer, outlet: Outlet) -> Bool {
   listing.id == offer.id
     and listing.copies == offer.books.map(book => book.id)
@@ -82,6 +82,7 @@ pub spec fn is_faithful(listing: Listing, offer: Offer, outlet: Outlet) -> Bool 
     and is_within(listing.title, Limit { max: outlet.limits.title, unit: outlet.limits.unit })
     and title_words.is_title_of(listing.title, offer)
     and descriptions.discloses(listing.description, offer)
+    and not outlet.banned_words.are_in(listing.description)
 }
 
 pub fn list(offer: Offer, outlet: Outlet) -> Listing {
