@@ -73,10 +73,9 @@ fn words_in(text: Str) -> List<Text> {
   chars = text.char_list()
   var words = List<Text>(), start = 0
   for at, c in chars {
-    invariant is_open_run(codes, start, at)
-    invariant has_words_before(words, codes, at)
+    // The word that's being read began at `start`, and `words` has all those before it.
+    invariant is_open_run(codes, start, at) and has_words_before(words, codes, at)
 
-    prove turkish.char_of(codes[at]) == c
     if is_letter_or_digit(c) or at > start and is_accent(c) { continue }
     spec before = words
     if at > start { words.push(Text.from_chars(chars[start..at])) }

@@ -28,15 +28,10 @@ proof fn run_ends(before: [Text], after: [Text], codes: [Int], start: Int, end: 
 
   claim has_words_before(after, codes, end + 1)
 
-  prove every from: Int {
-    is_whole_run(codes, from, end) == (from == start and start < end)
-  }
-
   prove every word: Text {
     after.has(word) == (before.has(word) or word_ends_at(codes, utf8_chars(word), end))
   } by {
     unicode.utf8_round_trips_text(word)
-    if start < end { unicode.utf8_round_trips_text(after[before.size]) }
   }
 }
 
@@ -44,9 +39,6 @@ pub proof fn space_keeps_words_apart(left: [u8], right: [u8], banned: Banned) {
   require is_utf8(left)
   claim banned.are_in(left + " " + right) == (banned.are_in(left) or banned.are_in(right))
 
-  utf8_push(left, 32)
-  utf8_chars_join(left + " ", right)
-  prove utf8_chars(left + " " + right) == spaced(utf8_chars(left), utf8_chars(right))
   prove every word: Text {
     has_word(utf8_chars(left + " " + right), utf8_chars(word))
       == (has_word(utf8_chars(left), utf8_chars(word))
@@ -67,15 +59,12 @@ proof fn same_words(left: [Int], right: [Int], word: [Int]) {
     same_run(left, right, end - word.size, end)
   }
 
+  // Any other word ends after the space, and is one of the right text's.
   shift = left.size + 1
-  prove every end in shift..=shift + right.size {
-    word_ends_at(spaced(left, right), word, end) == word_ends_at(right, word, end - shift)
-  } by {
-    same_run(left, right, end - word.size, end)
-  }
-
   prove every end in 0..=right.size {
-    word_ends_at(right, word, end) == word_ends_at(spaced(left, right), word, end + shift)
+    word_ends_at(spaced(left, right), word, end + shift) == word_ends_at(right, word, end)
+  } by {
+    same_run(left, right, end + shift - word.size, end + shift)
   }
 }
 
@@ -93,7 +82,6 @@ proof fn same_run(left: [Int], right: [Int], start: Int, end: Int) {
   }
 
   prove every at in 0..right.size { is_in_word(right, at) == is_in_word(both, at + shift) }
-  prove not is_in_word(both, left.size)
 }
 
 proof fn same_letter(left: [Int], right: [Int], at: Int) {
