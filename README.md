@@ -70,6 +70,15 @@ See [example/outlets.json](example/outlets.json). Each outlet has:
 - `categories`, from the marketplace's to its own, or a `default_category`, or both. A category that isn't there goes where its parent does.
 - Optionally, `required`: any of `author`, `translator`, `publisher`, `year`, `printing`, `isbn`, `language`, `binding` and `pages`.
 - Optionally, `title_case` (`as_written`, `upper` or `title`) and `"takes_sets": false`.
+- Optionally, `banned_words`, such as `["WhatsApp", "kargo"]`. An entry that isn't exactly one word stops the run.
+
+## Banned words
+Each sentence that has one of an outlet's `banned_words` is left out of that outlet's descriptions, whether you or the program wrote the word. A seller's note counts as one sentence. The others may use the room, and a description may end up empty. Titles, the other fields and the catalog keep the word.
+
+- A word is a whole run of letters and digits, so "kargo" is found in "Kargo'ya" and "kargo/posta".
+- Words match in any case, by Turkish rules, and however their accents were typed. So "indirim" matches "İNDİRİM".
+- **Each suffixed form or other spelling needs its own entry.** "kargo" doesn't ban "kargosu", nor "indirim" "INDIRIM", nor "ödeme" "odeme".
+- **A fault is never left out.** If its sentence has a banned word, the copy or set is held back from that outlet, and held-back.csv names the word. If it's in a defect's `detail`, reword that. The program's own words count too, so banning "eksik" holds back everything with missing pages, volumes or jacket.
 
 ## How a title is fitted
 A title always has its volume, and ends with a warning such as `(EKSİK SAYFA)` if pages or volumes are missing. Room that's left after the book's own title goes to the author, the author's signature, a first printing, the subtitle, the publisher and the year, in that order. Each of those is abbreviated before it's dropped. Only as a last resort does the book's own title lose words from its end, and then it shows `…`.
@@ -95,9 +104,12 @@ Proved, for every feed:
 - **No grade is improved.** A listing's grade is on the outlet's scale, and promises no more than any of its copies has.
 - **No missing volume is overlooked.** A work has the highest `volume_count` that the copy, its edition or its set gives, or one volume if none does and the copy names none. No copy is offered alone with a lower count than another in its set, or as a whole work when another there has a further volume. Sold copies count in this. Copies outside its set aren't consulted. A set's copies have the same authors and their editions the same title, which is all that tells works apart.
 - **Every fault is disclosed.** A title ends with the warning whenever pages or volumes are missing. A description starts with sentences that name exactly the missing volumes, and each defect with its detail and, among several copies, its volume. They also say so whenever two of a set's copies differ in publisher, translator or language.
+- **No description has a word that its outlet bans.** That's of the whole text, and of every run of letters and digits in it. Which characters count as letters, digits and accents, and which spellings count as the same word, are only tested.
 - **No printing comes from another year.** A listing's `printing` field is the one that its seller gave it, or else that of an edition which isn't of another year. A set that gives none has one only if all its copies have it, and they aren't all of one year that differs from the set's.
 - **A title fits its limit in whole words.** Each word is whole, or is its entry in the list of abbreviations, an author's initial or `…`. The title starts with the first word of the book's own, or its abbreviation, and gives its volumes, which it calls a "Takım" only if none is missing. "İmzalı" is added only if the author signed one of its copies, and "1. Baskı" only if its `printing`, as inherited, is 1.
 - **A change of case keeps every letter.** A dotted İ or i stays dotted, and a dotless I or ı stays dotless.
+
+Proved, for the function that writes a description (`ban_spares_the_rest`, in [src/descriptions.stet](src/descriptions.stet)): banning words that a description doesn't have leaves it exactly as it was. That a feed then gets that very text is only tested.
 
 Proved, for the catalog: it has each set that's for sale once, each copy that's for sale outside those sets once, and nothing else, in the order of the titles' sort keys. No entry has a sold copy. That the keys follow the Turkish alphabet is only tested, against a model.
 
@@ -106,7 +118,7 @@ Proved, for each outlet's changes (`lead_safely`, in [src/changes.stet](src/chan
 - **They're safe row by row.** No row puts up a copy that another listing is offering at that step. A withdrawal gives a listing that's there, an update replaces one with the same copies, and an addition's id is free.
 
 Only tested:
-- reading the files, which includes refusing a price with a third digit after the point, tidying their text, and writing the feeds, held-back.csv and the catalog's page, with its headings, grades and faults;
+- reading the files, which includes refusing a price with a third digit after the point or a banned word that isn't one word, tidying their text, and writing the feeds, held-back.csv and the catalog's page, with its headings, grades and faults;
 - reading the sales and the old feeds, finding an outlet's old feed, writing the changes, and their exact order;
 - the summary, the warnings and the refusals, and that the `--since` folder is left as it was;
 - a listing's seller, and inheriting its title, authors and other details, including that a printing is inherited where it should be;
@@ -115,7 +127,8 @@ Only tested:
 - that a set has one seller, and no offer has a volume twice;
 - which words and sentences are preferred when room is short, that a title's words keep their order and `…` marks those that it lost, and that a surname never becomes an initial;
 - that "C.", "Tk." and "Bs." don't replace a seller's own words, and that an institution is shown whole or not at all;
+- that a ban leaves titles, the other fields and the catalog as they were;
 - which letters get capitals, and the catalog's ties;
 - categories, required fields, and the limits of a listing's fields other than its title.
 
-A script checks the rules again on the files written for some 16,000 random copies, and on a second day's sales and changes. A run on 325,000 copies and three outlets took 12 to 17 seconds and 1.9 GB, with or without `--sold` and `--since`.
+A script checks the rules again on the files written for some 16,000 random copies, on a second day's sales and changes, and on a third day's banned words. A run on 325,000 copies and three outlets took 12 to 21 seconds and 1.9 GB, with or without `--sold` and `--since`. With 5,000 banned words at each outlet, it took 20 to 24 seconds.
