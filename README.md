@@ -97,35 +97,42 @@ Title case lowers capitals only in a text that's all capitals. There, three or m
 ## What's proved, and what's tested
 The proofs start from the stock, the outlets, the sales and the old feeds as they've been read. They end at the rows that the command hands over to be written as CSV, JSON or HTML. `Feed.is_true_to`, in [src/feeds.stet](src/feeds.stet), is the place to start reading them.
 
+The rules below leave out two things, which are only tested:
+- **That what can be listed is listed.** Holding a copy back, or leaving it out of the catalog as not fit for sale, never breaks a proved rule.
+- **That a listing inherits the right title, authors and other details.** The rules for titles take those as given.
+
 Proved, for every feed:
 - **Nothing vanishes or is offered twice.** Each unsold copy is in just one listing, alone or in a set, or else is held back once. Each unsold set is listed once or held back once.
 - **What's sold isn't offered.** A sold copy is in no listing, alone or in a set, and isn't held back. Nor is a sold set.
-- **A listing is of what the seller described.** It's of one copy, or of all the copies that name a set and no others, at the seller's price. The rules below are about the grades, defects and volumes that the seller gave those copies.
+- **A listing has the seller's copies and price.** It's of one copy, or of all the copies that name a set and no others. The rules below go by the `grade`, `defects` and `volumes` that the seller gave them, so they don't cover a fault that's only in a `note`.
 - **No grade is improved.** A listing's grade is on the outlet's scale, and promises no more than any of its copies has.
-- **No missing volume is overlooked.** A work has the highest `volume_count` that the copy, its edition or its set gives, or one volume if none does and the copy names none. No copy is offered alone with a lower count than another in its set, or as a whole work when another there has a further volume. Sold copies count in this. Copies outside its set aren't consulted. A set's copies have the same authors and their editions the same title, which is all that tells works apart.
-- **Every fault is disclosed.** A title ends with the warning whenever pages or volumes are missing. A description starts with sentences that name exactly the missing volumes, and each defect with its detail and, among several copies, its volume. They also say so whenever two of a set's copies differ in publisher, translator or language.
-- **No description has a word that its outlet bans.** That's of the whole text, and of every run of letters and digits in it. Which characters count as letters, digits and accents, and which spellings count as the same word, are only tested.
-- **No printing comes from another year.** A listing's `printing` field is the one that its seller gave it, or else that of an edition which isn't of another year. A set that gives none has one only if all its copies have it, and they aren't all of one year that differs from the set's.
+- **Missing volumes are counted from the highest `volume_count`** that the copy, its edition or its set gives. If there's none, and the copy names no volume, it's taken to be the whole work.
+- **A copy that's offered alone agrees with the rest of its set,** sold or not. None of them gives the work more volumes. If it's offered as the whole work, none of them is a further volume. Copies outside its set aren't consulted.
+- **A listed set's copies have the same authors, and their editions the same title.** Nothing else tells works apart.
+- **Every fault is disclosed.** A title ends with the warning whenever pages or volumes are missing. A description names the missing volumes, and each defect with its detail and, among several copies, its volume. It also says if a set's copies differ in publisher, translator or language. That the faults come first, and that none is made up, is only tested.
+- **No description has a word that its outlet bans.** Which characters make up a word, and that words match in any case and however their accents were typed, are only tested.
+- **No copy takes its `printing` from an edition of another year.** It has the one that its seller gave it, or its edition's, or none.
+- **A set inherits a `printing` only if all its copies have it,** and not if they're all of one year and the set gives another. So a set that says 1987 can still inherit the printing of volumes from 1955 and 1956.
 - **A title fits its limit in whole words.** Each word is whole, or is its entry in the list of abbreviations, an author's initial or `…`. The title starts with the first word of the book's own, or its abbreviation, and gives its volumes, which it calls a "Takım" only if none is missing. "İmzalı" is added only if the author signed one of its copies, and "1. Baskı" only if its `printing`, as inherited, is 1.
 - **A change of case keeps every letter.** A dotted İ or i stays dotted, and a dotless I or ı stays dotless.
 
 Proved, for the function that writes a description (`ban_spares_the_rest`, in [src/descriptions.stet](src/descriptions.stet)): banning words that a description doesn't have leaves it exactly as it was. That a feed then gets that very text is only tested.
 
-Proved, for the catalog: it has each set that's for sale once, each copy that's for sale outside those sets once, and nothing else, in the order of the titles' sort keys. No entry has a sold copy. That the keys follow the Turkish alphabet is only tested, against a model.
+Proved, for the catalog's list of entries: it has each set that's for sale once, each copy that's for sale outside those sets once, and nothing else. No entry has a sold copy. The list is sorted by title, but that the order is the Turkish alphabet's is only tested. So is all that the page shows, including its grades, faults and prices.
 
-Proved, for each outlet's changes (`lead_safely`, in [src/changes.stet](src/changes.stet)):
+Proved, for each outlet's changes (`lead_safely`, in [src/changes.stet](src/changes.stet)), provided that the old feed is what the outlet really has:
 - **They end at the new feed.** Applied to the old feed, they give exactly the new one's listings, and touch none that's unchanged.
 - **They're safe row by row.** No row puts up a copy that another listing is offering at that step. A withdrawal gives a listing that's there, an update replaces one with the same copies, and an addition's id is free.
 
 Only tested:
-- reading the files, which includes refusing a price with a third digit after the point or a banned word that isn't one word, tidying their text, and writing the feeds, held-back.csv and the catalog's page, with its headings, grades and faults;
+- reading the files, which includes refusing a price with a third digit after the point or a banned word that isn't one word, tidying their text, and writing the feeds, held-back.csv and the catalog's page;
 - reading the sales and the old feeds, finding an outlet's old feed, writing the changes, and their exact order;
 - the summary, the warnings and the refusals, and that the `--since` folder is left as it was;
-- a listing's seller, and inheriting its title, authors and other details, including that a printing is inherited where it should be;
-- that what can be sold is for sale, that what an outlet can take is listed, and the reason that's given otherwise;
-- the order of the faults, that a set whose volumes match isn't said to be mixed, and what a description says after its faults, such as the printing;
+- a listing's seller, and that a printing is inherited where it should be;
+- the reason that's given for holding something back;
+- the order of the faults, that a set whose volumes match isn't said to be mixed, and all else that a description says, such as the printing;
 - that a set has one seller, and no offer has a volume twice;
-- which words and sentences are preferred when room is short, that a title's words keep their order and `…` marks those that it lost, and that a surname never becomes an initial;
+- which words and sentences are preferred when room is short, that a title's words keep their order and `…` marks those that it lost, and that a surname never becomes an initial, which [REVIEWS.md](REVIEWS.md) shows to fail for some names;
 - that "C.", "Tk." and "Bs." don't replace a seller's own words, and that an institution is shown whole or not at all;
 - that a ban leaves titles, the other fields and the catalog as they were;
 - which letters get capitals, and the catalog's ties;
