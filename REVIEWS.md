@@ -67,3 +67,68 @@ Smaller:
 - A set whose volumes have titles of their own is held back with "it has no title", though their edition has one.
 - "Türk Hava Yolları" becomes "T. H. Yolları", and "XCII" "Xcıı", as README.md says. "Ahmet Mithat Efendi" becomes "A. M. Efendi", and "Gabriel García Márquez" "G. G. Márquez".
 - The catalog files "ʿAli" under A, but "ʻAli", with the other common sign for an ayn, after Z.
+
+## 2027-01-08, second review, of cb2f3bb
+
+### What was tried
+The code is as the first review saw it, so its bugs stand. This one looked elsewhere, on the built program:
+- Inheritance, categories, required fields and grade scales, against a model written from README.md, on 400 random stocks with 14,893 listings. Only a set's `pages` differed (bug 3).
+- Some 41,000 Unicode characters, each in a title, an author, a seller and a note. They were written as CSV and JSON and read back by `--since`, with no panic, no title over its limit and no false change.
+- The reasons in held-back.csv, ids that look like numbers or formulas, values of the wrong type, and title case on text that has small letters.
+- Odd folder names, files of sales in other forms, old feeds that were edited or renamed, a file that can't be written, and 30 runs killed while writing. None left a half-written file under its real name.
+- 300 outlets, 200,000 copies of one title, and a note of 2 MB, each in under 5 seconds. One set of 2,000 volumes took 0.3 seconds, and one of 20,000 took 42.
+
+The catalog was read as HTML, but not seen in a browser.
+
+### Bugs, worst first
+None of these improves a grade, hides a fault or offers a copy twice. For the first three, start from this stock, with example/outlets.json. As it stands, pazar lists the set whole, under "Kitap > Roman".
+
+    {"editions": [{"id": "e", "title": "Sefiller", "volume_count": 2, "pages": 1724, "category": "Edebiyat/Roman"}],
+     "sets": [{"id": "Ş1", "price": 900}],
+     "copies": [{"id": "K1", "seller": "Ada", "edition": "e", "grade": "good", "set": "Ş1", "volumes": [1]},
+                {"id": "K2", "seller": "Ada", "edition": "e", "grade": "good", "set": "Ş1", "volumes": [2]}]}
+
+1. **A copy isn't in its set if the id's accent was typed another way.** Give K2 `"set": "S\u03271"`, which is Ş1 with its cedilla apart, as in text pasted from a Mac's file names.
+   - Right: the whole set. By NOTES.md, the two spellings are one id, both in the stock and in a sale, and a set has all the copies that name it (rule 5).
+   - Seen: the set is listed at its full 900 lira as "SEFİLLER 1. CİLT (EKSİK CİLT)". K2 is held back with "there's no set Ş1", which looks just like the id that's there. Selling Ş1 leaves K2 unsold. An `edition` that's typed so gives "there's no edition …".
+
+2. **A set loses its category if its volumes write it in different cases.** Give K2 `"category": "edebiyat/roman"`.
+   - Right: "Kitap > Roman". NOTES.md says that categories match in any case, and each volume alone would go there.
+   - Seen: "Kitap > Diğer", with no warning. An outlet with no `default_category` holds the set back with "it has no category".
+
+3. **A set never inherits `pages`.** Give pazar `"required": ["pages"]`.
+   - Right: the set is listed with 1724 pages, since README.md says that a set inherits the details that all its copies agree on. The code leaves `pages` out on purpose, so the owner may prefer to change README.md.
+   - Seen: it's held back with "the outlet requires pages, which isn't given", though both copies have it. One copy with `"volumes": [1, 2]` is listed with 1724 pages, and so is volume 1 alone.
+
+4. **Title case gives a capital to a particle or a conjunction that touches punctuation,** even in a title that was written rightly. NOTES.md says that these are lowered in any text, unless they come first. At an outlet with `"title_case": "title"`, each of these should stay as it is:
+
+   | Title | Seen |
+   |-|-|
+   | Aşk mı, Para mı? | Aşk Mı, Para mı? |
+   | Sen de, Ben de | Sen De, Ben de |
+   | Olur mu! | Olur Mu! |
+   | “Sen de mi?” | “Sen de Mi?” |
+   | Dönüşüm (ve Diğer Öyküler) | Dönüşüm (Ve Diğer Öyküler) |
+
+5. **The author Metin And is never abbreviated.** Give "Oyun ve Bügü" that author, and an outlet an `author` limit of 8 and a `title` limit of 22.
+   - Right: "M. And" and "Oyun ve Bügü - M. And". README.md and NOTES.md say that an author is abbreviated before being left out.
+   - Seen: no author in the field or the title. If `author` is required, the copy is held back.
+
+### For the owner to decide
+Each of these was seen. They follow the written rules, but could hurt a seller or a buyer.
+
+A set's sale goes by today's stock, and not by the listing that was sold:
+- **A sold copy can go on sale.** Upload the example's feeds, take K4 out of T1 in the stock, and then record T1 as sold, since an outlet still had it. With `--sold` and `--since`, pazar's changes withdraw T1 with the copies `K4 K5 K6`, and then add K4. There's no warning.
+- **An unsold copy can vanish.** A volume that's added to T1 after T1 was sold counts as sold, so it's neither listed nor held back.
+
+A listing can mislead:
+- **Volumes 3 and 4 of four are titled "2/4 Cilt",** which can be read as volume 2 of 4. Only the description says which are missing.
+- **A volume that's only named in the book's own title can be dropped.** At a limit of 35, "Türk Edebiyatı Tarihi Üzerine İncelemeler 2. Cilt" with no `volume_count` becomes "Türk Edeb. Tarihi Üzerine …".
+- **A short description can read "Eksik sayfa. 382 sayfa.",** as if 382 pages were missing, when the sentences between those two don't fit.
+- **Title case turns "Kayıp Kıta Mu" into "Kayıp Kıta mu",** and "Do Re Mi" into "Do Re mi".
+
+Smaller:
+- An outlet with `"takes_sets": false` still gets one copy with `"volumes": [1, 2]`, titled "2 Cilt Takım".
+- An outlet's category "Edebiyat/", with a slash at its end, is accepted, but "Edebiyat/Roman" goes past it to the default.
+- A copy with no `volume_count` of its own or from its edition can be held back with "volume 2 is beyond the work's volume_count", or "its volume_count is below the 2 of its edition or set". Neither says that the count is missing.
+- The catalog files "Əli və Nino" after Z, and "ﬁlozof" too if its "fi" is a ligature, as in text pasted from a PDF. "Șiir", with a comma in place of the cedilla, goes under S.
