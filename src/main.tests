@@ -708,3 +708,58 @@ test "what has a banned word in its faults is held back from just that outlet" w
     expect column("pazar", "id") == ["K1", "K2"] and column("vitrin", "id") == ["T1", "K3"]
   })
 }
+
+// Three copies of Semaver, and a set of three in which only K4 has a price of its own.
+fn write_stall(outlet_list: [Text] = [outlet("pazar")]) {
+  copies: List<Text> = [
+    shop_book("K1", "semaver", `"price": 90`),
+    shop_book("K2", "semaver", `"price": 80`),
+    shop_book("K3", "semaver", `"price": 70`),
+    shop_book("K4", "memed", `"set": "T1", "volumes": [1], "price": 280`),
+    shop_book("K5", "memed", `"set": "T1", "volumes": [2]`),
+    shop_book("K6", "memed", `"set": "T1", "volumes": [3]`),
+  ]
+  editions = "{semaver}, {two_volumes.replace("2", "3")}"
+  write_inputs(editions, copies, `{"id": "T1", "price": 750}`, outlet_list)
+}
+
+fn with_stall(scene: fn()) {
+  with_example(() => {
+    write_stall()
+    scene()
+  })
+}
+
+test "every file of sales counts" with scenarios {
+  with_example(() => {
+    write_stall([outlet("pazar"), outlet("vitrin").replace("csv", "json")])
+    write_file("a.txt", "K1")
+    write_file("b.txt", "K3\n")
+    write_file("c.txt", "K3\n")
+    counts = "2 listings; 0 copies and 0 sets held back"
+    expect run_command("stock outlets --sold a.txt --sold b.txt --sold c.txt --out o")
+      == CommandResult {
+        stdout: "pazar: {counts}\nvitrin: {counts}\n2 copies sold\n",
+        stderr: "sahaf: K3 was sold more than once\n",
+      }
+
+    vitrin = json.parse(saved("o/feeds/vitrin.json"))
+    expect vitrin.root().items().map(row => row.at("id").text()) == ["T1", "K2"]
+    expect column("pazar", "id") == ["T1", "K2"] and catalog_ids("o") == ["T1", "K2"]
+  })
+}
+
+test "a repeated --since or --out is refused, and nothing is written" with scenarios {
+  with_stall(() => {
+    expect run_command("stock outlets --out mon").exit_code == 0
+    expect run_after("K5", "--since mon --out tue").exit_code == 0
+    (options, repeated) = each(
+      ("--since mon --since tue --out wed", "--since"),
+      ("--since tue --out wed --since=tue", "--since"),
+      ("--out thu --out wed", "--out"),
+      ("--out thu -o wed", "--out"),
+    )
+    expect run_command("stock outlets {options}") == refusal("{repeated} was given twice")
+    expect read_file("wed/catalog.html") is none and read_file("thu/catalog.html") is none
+  })
+}
