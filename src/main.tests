@@ -763,3 +763,52 @@ test "a repeated --since or --out is refused, and nothing is written" with scena
     expect read_file("wed/catalog.html") is none and read_file("thu/catalog.html") is none
   })
 }
+
+table Sale | id: Str {
+  single   | "K1"
+  another  | "K3"
+  volume   | "K4"
+  set      | "T1"
+}
+
+// How an editor might save a file of sales.
+table Saving | start: Str | line_break: Str | end: Str {
+  plain      | ""         | "\n"            | "\n"
+  unfinished | ""         | "\n"            | ""
+  windows    | "\u{feff}" | "\r\n"          | "\r\n"
+}
+
+type SalesFiles = List<(List<Sale>, Saving)> where 1 <= it.size <= 4
+
+test "sales count the same, however they're divided among files" (files: SalesFiles)
+    with scenarios {
+  with_shop(() => {
+    var options = "", lines = List<Text>()
+    for at, (sold, saving) in files {
+      ids = sold.map(sale => "{sale.id}")
+      write_file("sold{at}", "{saving.start}{ids.join(saving.line_break)}{saving.end}")
+      options += " --sold sold{at}"
+      lines += ids
+    }
+
+    expect run_command("stock outlets --out o{options}") == run_after(lines.join("\n"), "--out one")
+    expect usual_files("o") == usual_files("one")
+    expect not catalog_ids("o").any(id => lines.has(id))
+  })
+}
+
+test "each file of sales is checked, and none is overwritten" with scenarios {
+  with_shop(() => {
+    write_file("good", "K1\nK2\n")
+    write_file("mistyped", "K4\nk5\n")
+    write_file("o/held-back.csv", "K4")
+    (file, message) = each(
+      ("x", `"x": no such file or folder`),
+      ("mistyped", "mistyped: line 2: no copy or set has the id k5"),
+      ("o/held-back.csv", "o/held-back.csv would be overwritten, so choose another --out"),
+    )
+    options = each("--sold {file} --sold good", "--sold good --sold {file}")
+    expect run_command("stock outlets -o o {options}") == refusal(message)
+    expect read_file("o/feeds/pazar.csv") is none
+  })
+}
