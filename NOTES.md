@@ -19,6 +19,7 @@
 13. If the changes are applied row by row, no copy is offered twice at any step.
 14. No description in a feed has a word that its outlet bans.
 15. Banning words doesn't change a description that had none of them.
+16. No sale that I give the program is ignored.
 
 ## Other rules
 - An unknown field, a value of the wrong form or an id that's used twice stops the whole run, since a misspelled field could hide a fault. Copies and sets can't share an id. An id can't have a space or an invisible character, and two that differ only in how an accent was typed count as one used twice.
@@ -56,7 +57,8 @@
 - Selling a set sells all its copies, and a set whose copies are all sold is sold. A set with no copies is only sold if a line names it. What's sold is neither listed nor held back.
 - A partly sold set is held back everywhere, and isn't in the catalog. Where sets are taken, the reason names its first sold copy in the stock's order, whatever else is wrong.
 - A sold copy still counts in the rules about how many volumes its set's work has.
-- A sale's id matches however its accents were typed, but not in another case. The file is UTF-8, and a carriage return alone doesn't end a line.
+- A sale's id matches however its accents were typed, but not in another case. A file of sales is UTF-8, and a carriage return alone doesn't end a line.
+- A file of sales that's given twice counts twice, so its copies are named as sold more than once.
 - Copies that were sold more than once are named once each, in the stock's order, and the run succeeds.
 - With `--sold`, the summary always ends with the count, even if it's `0 copies sold`. Without it, there's no such line. All its counts have commas between thousands.
 - Changes are withdrawals in the old feed's order, then updates and then additions in the new feed's. A listing whose `copies` differ, even just in their order, is withdrawn and added.

@@ -30,9 +30,9 @@ K5 was a volume of the set T1, so pazar has to withdraw T1, and can add its volu
     vitrin: 2 listings; 3 copies and 1 set held back; 0 to withdraw, 0 to update, 0 to add
     1 copy sold
 
-Apply each file in tmp/tue/changes at its outlet, from the top down. Once they're all applied, the next run is `--since tmp/tue`. If you applied none, it's still `--since tmp/mon`. Either option also works alone.
+Apply each file in tmp/tue/changes at its outlet, from the top down. Once they're all applied, the next run is `--since tmp/tue`. If you applied none, it's still `--since tmp/mon`. Either option also works alone. A repeated `--since` or `--out` stops the run.
 
-**`--sold FILE`** has every sale so far, in UTF-8, with one id on a line.
+**`--sold FILE`** has every sale so far, in UTF-8, with one id on a line. Repeat it for several files, which count as if their lines were in one.
 - Selling a set sells all its copies. What's sold is in no feed, nor in the catalog or held-back.csv.
 - A set with only some copies sold is held back, and its other copies are offered alone if they have prices.
 - A copy that's sold more than once, by its own id or its set's, is named on standard error.

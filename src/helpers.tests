@@ -49,7 +49,10 @@ pub fn items_of(copies: [Text], set_fields: Str = "", editions: Str = usual_edit
 // The items after the sales that are on these lines.
 pub fn items_after(sale_lines: Str, copies: [Text]) -> Items {
   given = stock_of(copies)
-  sold = sales.read(sale_lines, given) catch e { panic("a test's sales are valid: {e}") }
+  sold = sales.read([copy sale_lines.bytes], given) catch e {
+    panic("a test's sales are valid: {e.reason}")
+  }
+
   offers.items(given, sold)
 }
 

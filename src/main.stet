@@ -1,4 +1,4 @@
-// sahaf STOCK OUTLETS --out FOLDER [--sold FILE] [--since FOLDER]
+// sahaf STOCK OUTLETS --out FOLDER [--sold FILE]... [--since FOLDER]
 //
 // Reads every input and works out every output before it writes any.
 import cli
@@ -18,11 +18,11 @@ import ./stock { Stock }
 // Writes a feed of secondhand book listings for each outlet, a catalog and a list of what's held
 // back.
 data Options {
-  stock: cli.File,    // the editions, copies and sets, as JSON
-  outlets: cli.File,  // each outlet's rules, as JSON
-  out: cli.File,      // the folder to write to
-  sold: cli.File?,    // every sale so far, as the id of a copy or a set on each line
-  since: cli.File?,   // the output that was last uploaded, to say what has changed since
+  stock: cli.File,       // the editions, copies and sets, as JSON
+  outlets: cli.File,     // each outlet's rules, as JSON
+  out: cli.File,         // the folder to write to
+  sold: List<cli.File>,  // every sale so far, as the id of a copy or a set on each line
+  since: cli.File?,      // the output that was last uploaded, to say what has changed since
 }
 
 Options is cli.Cli {
@@ -38,18 +38,26 @@ type Failure = bad_input(Text) | write_failed(Text)
 
 data Output { path: Path, text: Text }
 
+fn read_input(file: Path) -> List<u8> {
+  io.read(file) catch e { fail Failure.bad_input("{e}") }
+}
+
 fn load<T: Owned, E: Shown>(file: Path, parse: fn([u8]) -> T fails E) -> T {
-  source = io.read(file) catch e { fail Failure.bad_input("{e}") }
+  source = read_input(file)
   parse(source) catch e { fail Failure.bad_input("{file}: {e}") }
 }
 
-fn load_sales(file: Path?, given: Stock) -> Sales {
-  claim if succeeds and file is not none {
-    any sales.read returned sold { identical(result, sold) }
+fn load_sales(files: [Path], given: Stock) -> Sales {
+  claim if succeeds and not files.is_empty() {
+    any sales.read(sources, _) returned sold {
+      sources.size == files.size and identical(result, sold)
+    }
   }
 
-  named = file else return Sales {}
-  load(named, source => sales.read(source, given))
+  if files.is_empty() { return Sales {} }
+
+  sources = files.map(file => read_input(file))
+  sales.read(sources, given) catch e { fail Failure.bad_input("{files[e.at]}: {e.reason}") }
 }
 
 fn run(options: Options) {
@@ -97,7 +105,8 @@ fn run(options: Options) {
   }
 
   whole_stock = load(options.stock.path(), source => stock.read(source))
-  all_sales = load_sales(options.sold?.path(), whole_stock)
+  sales_files = options.sold.map(file => file.path())
+  all_sales = load_sales(sales_files, whole_stock)
   items = offers.items(whole_stock, all_sales)
   sold_copies = all_sales.tally(whole_stock)
   spec stock_as_read = whole_stock
@@ -129,7 +138,7 @@ fn run(options: Options) {
   for output in outputs {
     check_not_same(options.stock.path(), output.path)
     check_not_same(options.outlets.path(), output.path)
-    if options.sold is some(file) { check_not_same(file.path(), output.path) }
+    for file in sales_files { check_not_same(file, output.path) }
     if last_run is some(since) { check_outside(output.path, "{since}/feeds") }
   }
 
@@ -139,7 +148,7 @@ fn run(options: Options) {
   }
 
   for line in summaries { Console.print(line) }
-  if options.sold is not none { report_sales(sold_copies) }
+  if not sales_files.is_empty() { report_sales(sold_copies) }
   if last_run is some(since) {
     report_old_strays(since, old_names, plans.map(((outlet, _)) => outlet))
   }
@@ -262,7 +271,7 @@ fn report_error(exit_code: u8, message: Str) -> u8 {
 }
 
 fn main() -> u8 {
-  options = cli.read<Options>("sahaf") catch e { return cli.report(e) }
+  options = cli.read<Options>("sahaf", reject_repeats: true) catch e { return cli.report(e) }
   run(options) catch failure {
     return match failure {
       :bad_input(message) => report_error(2, message)

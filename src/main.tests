@@ -759,14 +759,15 @@ test "a repeated --since or --out is refused, and nothing is written" with scena
       ("--out thu --out wed", "--out"),
       ("--out thu -o wed", "--out"),
     )
-    expect run_command("stock outlets {options}") == refusal("{repeated} was given twice")
+    expect run_command("stock outlets {options}")
+      == refusal("{repeated} was given twice (see --help)")
     expect read_file("wed/catalog.html") is none and read_file("thu/catalog.html") is none
   })
 }
 
 table Sale | id: Str {
   single   | "K1"
-  another  | "K3"
+  another  | "K2"
   volume   | "K4"
   set      | "T1"
 }

@@ -1,4 +1,4 @@
-// The file of sales, which has the id of a copy or a set on each line.
+// The files of sales, which have the id of a copy or a set on each line.
 import unicode
 import ./stock { Book, BookSet, Id, Stock }
 
@@ -19,28 +19,37 @@ Invalid is Shown {
   }
 }
 
-pub fn read(source: [u8], stock: Stock) -> Sales {
-  text = source.utf8() else fail Invalid.not_utf8
+// `at` is the file's place among those that were given.
+pub data InvalidFile { at: Int, reason: Invalid }
 
+// The files count as if their lines were in one.
+pub fn read(sources: [List<u8>], stock: Stock) -> Sales {
   // As in the stock, it doesn't matter how an accent was typed.
   copy_ids = Map.of(stock.copies, book => (unicode.nfc(book.id), book.id))
   set_ids = Map.of(stock.sets, set => (unicode.nfc(set.id), set.id))
   var sales = Sales {}
+  for at, source in sources {
+    sales.add_file(source, copy_ids, set_ids) catch reason { fail InvalidFile { at, reason } }
+  }
+
+  sales
+}
+
+fn Sales.add_file(edit self, source: [u8], copy_ids: Map<Text, Id>, set_ids: Map<Text, Id>) {
+  text = source.utf8() else fail Invalid.not_utf8
   for at, line in text.lines() {
     written = unicode.trim(line.trim_prefix("\u{feff}"))
     if written.is_empty() { continue }
 
     composed = unicode.nfc(written)
     if copy_ids.get(composed) is some(id) {
-      sales.copies.increment(id)
+      @copies.increment(id)
     } else if set_ids.get(composed) is some(id) {
-      sales.sets.increment(id)
+      @sets.increment(id)
     } else {
       fail Invalid.unknown_id(at + 1, written)
     }
   }
-
-  sales
 }
 
 // A line names the copy, or its set.

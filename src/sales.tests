@@ -9,8 +9,12 @@ fn shelf() -> Stock {
   ])
 }
 
+fn read_one(source: [u8], given: Stock) -> Sales {
+  read([copy source], given) catch e { fail e.reason }
+}
+
 fn times(source: Str) -> List<Int> {
-  sales = read(source, shelf())
+  sales = read_one(source, shelf())
   shelf().copies.map(one => sales.times_sold(one))
 }
 
@@ -32,24 +36,26 @@ test "an id matches however its accent was typed" { expect times("S\u{327}1\nÇ1
 
 test "a line that's no copy's or set's id is refused" {
   id = each("novel", "A", "a b", "a\rb", "S1")
-  expect read("a\n\n{id}\n", shelf()) fails :unknown_id(3, _)
+  expect read_one("a\n\n{id}\n", shelf()) fails :unknown_id(3, _)
 }
 
-test "a file in UTF-16 is refused" { expect read([0xff, 0xfe, 'a', 0], shelf()) fails :not_utf8 }
+test "a file in UTF-16 is refused" {
+  expect read_one([0xff, 0xfe, 'a', 0], shelf()) fails :not_utf8
+}
 
 test "a set is sold by its id, or with the last of its copies" {
   given = shelf()
-  expect read(each("s", "b\na"), given).has_set(given.sets[0], given.copies[..2])
-  expect not read(each("", "a\na"), given).has_set(given.sets[0], given.copies[..2])
+  expect read_one(each("s", "b\na"), given).has_set(given.sets[0], given.copies[..2])
+  expect not read_one(each("", "a\na"), given).has_set(given.sets[0], given.copies[..2])
 }
 
 test "a set with no copies is only sold by its id" {
   given = stock_of([])
-  expect read("s", given).has_set(given.sets[0], [])
-  expect not read("", given).has_set(given.sets[0], [])
+  expect read_one("s", given).has_set(given.sets[0], [])
+  expect not read_one("", given).has_set(given.sets[0], [])
 }
 
 test "the tally has each sold copy once" {
-  expect read("b\ns\nb", shelf()).tally(shelf())
+  expect read_one("b\ns\nb", shelf()).tally(shelf())
     == [SoldCopy { id: "a", times: 1 }, SoldCopy { id: "b", times: 3 }]
 }
