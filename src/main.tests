@@ -813,3 +813,33 @@ test "each file of sales is checked, and none is overwritten" with scenarios {
     expect read_file("o/feeds/pazar.csv") is none
   })
 }
+
+fn has_feeds_refusal(folder: Str) -> CommandResult {
+  refusal(
+    "{folder} already has a feeds folder. If you uploaded it, use it as --since and choose "
+      + "another --out. If you didn't, delete it"
+  )
+}
+
+fn pazar_files(folder: Str) -> List<Text?> {
+  ["feeds/pazar.csv", "changes/pazar.csv", "catalog.html", "held-back.csv"].map(
+    name => read_file("{folder}/{name}")
+  )
+}
+
+test "a day's command can't be repeated, so what it added is still withdrawn" with scenarios {
+  with_stall(() => {
+    expect run_command("stock outlets --out mon").exit_code == 0
+    expect run_after("K5\n", "--since mon --out tue").exit_code == 0
+    uploaded = pazar_files("mon") + pazar_files("tue")
+    expect run_after("K5\nK4\n", "--since mon --out tue") == has_feeds_refusal("tue")
+    expect pazar_files("mon") + pazar_files("tue") == uploaded
+
+    expect run_after("K5\nK4\n", "--since tue --out wed") == CommandResult {
+      stdout: "pazar: 3 listings; 1 copy and 1 set held back; 1 to withdraw, 0 to update, 0 to add\n"
+        + "2 copies sold\n",
+    }
+
+    expect pazar_changes("wed") == ["withdraw K4 280.00 K4"]
+  })
+}
