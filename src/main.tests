@@ -1,6 +1,7 @@
 // These tests run the real main on a simulated machine.
 import csv
 import json
+import tasks
 import server/scenarios { CommandResult, check_concurrent, read_file, run_command, write_file }
 import ./helpers { book }
 
@@ -841,5 +842,41 @@ test "a day's command can't be repeated, so what it added is still withdrawn" wi
     }
 
     expect pazar_changes("wed") == ["withdraw K4 280.00 K4"]
+  })
+}
+
+type Day = mon | tue | wed
+data Round { sale: Sale, since: Day?, out: Day }
+type Rounds = List<Round> where it.size <= 6
+
+test "a run with --since only ever writes to a folder that had no feeds" (rounds: Rounds)
+    with scenarios {
+  with_shop(() => {
+    expect run_command("stock outlets --out mon").exit_code == 0
+    var written = Set.of([Day.mon]), lines = ""
+    for round in rounds {
+      had = Day.all.map(day => pazar_files(day.name))
+      lines += "{round.sale.id}\n"
+      since = if round.since is some(day) { " --since {day.name}" } else { "" }
+      code = run_after(lines, "--out {round.out.name}{since}").exit_code
+
+      is_refused = round.since is some(day) and (written.has(round.out) or not written.has(day))
+      expect code == if is_refused { 2 } else { 0 }
+      for at, day in Day.all {
+        if is_refused or day != round.out { expect pazar_files(day.name) == had[at] }
+      }
+
+      if not is_refused { written.add(round.out) }
+    }
+  })
+}
+
+test "a run with --since doesn't overwrite the feeds of one that ran beside it" with scenarios {
+  with_shop(() => {
+    write_file("old/feeds/pazar.csv", old_csv)
+    write_file("sold", "K4")
+    results = tasks.map([since_old, "{since_old} --sold sold"], command => run_command(command))
+    expect results.map(result => result.exit_code).sorted() == [0, 2]
+    expect column("o", "id").has("T1") == (results[0].exit_code == 0)
   })
 }
