@@ -20,6 +20,7 @@
 14. No description in a feed has a word that its outlet bans.
 15. Banning words doesn't change a description that had none of them.
 16. No sale that I give the program is ignored.
+17. A run with `--since` never overwrites a feed.
 
 ## Other rules
 - An unknown field, a value of the wrong form or an id that's used twice stops the whole run, since a misspelled field could hide a fault. Copies and sets can't share an id. An id can't have a space or an invisible character, and two that differ only in how an accent was typed count as one used twice.
@@ -64,4 +65,5 @@
 - Changes are withdrawals in the old feed's order, then updates and then additions in the new feed's. A listing whose `copies` differ, even just in their order, is withdrawn and added.
 - An old feed has to have a feed's fields and no others, in a feed's order if it's CSV, and each listing needs a copy. Its texts are compared exactly as they were written, and its numbers by value.
 - An old feed of no outlet, and a file in changes/ that the run didn't write, are pointed out but not deleted. As among the feeds, a name that starts with a dot is passed over.
+- With `--since`, even an empty feeds folder in `--out` is refused, and so is one that's left by a run that failed or was cut short. Of two such runs at once, just one writes.
 - `--out` may be a folder inside the `--since` folder, but the run is refused if any of its files would land among the old feeds.

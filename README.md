@@ -30,7 +30,7 @@ K5 was a volume of the set T1, so pazar has to withdraw T1, and can add its volu
     vitrin: 2 listings; 3 copies and 1 set held back; 0 to withdraw, 0 to update, 0 to add
     1 copy sold
 
-Apply each file in tmp/tue/changes at its outlet, from the top down. Once they're all applied, the next run is `--since tmp/tue`. If you applied none, it's still `--since tmp/mon`. Either option also works alone. A repeated `--since` or `--out` stops the run.
+Apply each file in tmp/tue/changes at its outlet, from the top down. Once they're all applied, the next run is `--since tmp/tue`. If you applied none, it's still `--since tmp/mon`, with a new `--out` or with tmp/tue deleted. Either option also works alone. A repeated `--since` or `--out` stops the run.
 
 **`--sold FILE`** has every sale so far, in UTF-8, with one id on a line. Repeat it for several files, which count as if their lines were in one.
 - Selling a set sells all its copies. What's sold is in no feed, nor in the catalog or held-back.csv.
@@ -42,6 +42,7 @@ Apply each file in tmp/tue/changes at its outlet, from the top down. Once they'r
 - `withdraw` rows come first, and give the old listing. Then `update` and `add` rows give the new one. A listing whose `copies` differ is withdrawn and added.
 - An old feed may be in either format. If an outlet has none, everything is added.
 - The run stops if FOLDER has no feeds folder or is the `--out` folder. So it does if an outlet has old feeds in both formats, or one that can't be read, isn't in a feed's form, or has an id or a copy twice.
+- The run also stops if `--out` already has a feeds folder, which may be the only record of what an outlet has. If you uploaded that folder, use it as `--since`, and otherwise delete it. Without `--since`, a run replaces its files.
 - An old feed that belongs to no outlet is named on standard error, and its listings are yours to withdraw. A file in changes/ that the run didn't write is named too, so don't upload it.
 
 ## The stock

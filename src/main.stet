@@ -143,7 +143,8 @@ fn run(options: Options) {
   }
 
   names = plans.map(((outlet, _)) => feed_name(outlet, outlet.format))
-  leftovers = save_all(folder, outputs, names, has_changes: options.since is not none) catch e {
+  has_changes = last_run is not none
+  leftovers = save_all(folder, outputs, names, has_changes) catch io.Error(e) {
     fail Failure.write_failed("{e}")
   }
 
@@ -161,6 +162,7 @@ fn old_feed_names(since: Path, out: Path) -> List<Text> {
 
   // A second run would compare with the first, and lose its withdrawals.
   check_not_same(since, out)
+  check_no_feeds(out)
   names
 }
 
@@ -206,14 +208,30 @@ fn check_outside(file: Path, folder: Path) {
   }
 }
 
+// They may be the only record of what an outlet has, which the next run needs for its withdrawals.
+fn check_no_feeds(out: Path) {
+  found = io.stat("{out}/feeds") catch e { fail Failure.write_failed("{e}") }
+  if found is some(feeds) and feeds.kind is :folder {
+    fail Failure.bad_input(
+      "{out} already has a feeds folder. If you uploaded it, use it as --since and choose "
+        + "another --out. If you didn't, delete it"
+    )
+  }
+}
+
 // Returns a warning for each file that's left from an earlier run. It may offer copies that have
 // been sold, but it isn't ours to delete.
 fn save_all(folder: Path, outputs: [Output], feed_names: [Text], has_changes: Bool) -> List<Text> {
-  io.make_folders("{folder}/feeds")
-  if has_changes { io.make_folders("{folder}/changes") }
+  io.make_folders(folder)
 
   // Without this, two runs could leave one's feeds beside the other's list of what's held back.
   _lock = io.lock("{folder}/")
+  if has_changes {
+    check_no_feeds(folder)  // Another run may have written some since this one started.
+    io.make_folders("{folder}/changes")
+  }
+
+  io.make_folders("{folder}/feeds")
   for output in outputs { io.save(output.path, output.text) }
 
   leftover_feeds = strays(io.list_names("{folder}/feeds"), feed_names)

@@ -877,6 +877,6 @@ test "a run with --since doesn't overwrite the feeds of one that ran beside it" 
     write_file("sold", "K4")
     results = tasks.map([since_old, "{since_old} --sold sold"], command => run_command(command))
     expect results.map(result => result.exit_code).sorted() == [0, 2]
-    expect column("o", "id").has("T1") == (results[0].exit_code == 0)
+    expect column("pazar", "id").has("T1") == (results[0].exit_code == 0)
   })
 }

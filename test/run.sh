@@ -52,8 +52,16 @@ for other in alias "$PWD/listings" listings/by-folder; do
   expect_text err 'choose another --out'
 done
 
+# With --since, even a feeds folder that's empty, or that only has links, is refused.
+mkdir -p bare/feeds
+for other in bare listings/by-file; do
+  expect_exit 2 sahaf --sold sold.txt --since listings --out "$other"
+  expect_text err "$other already has a feeds folder"
+  [ "$(ls -A "$other")" = feeds ]
+done
+
 # The runtime neither reads nor writes a feed that's a link to another folder.
-expect_exit 2 sahaf --sold sold.txt --since listings/by-file --out listings
+expect_exit 2 sahaf --sold sold.txt --since listings/by-file --out fresh
 expect_text err 'pazar.csv": access is denied'
-expect_exit 3 sahaf --sold sold.txt --since listings --out listings/by-file
+expect_exit 3 sahaf --sold sold.txt --out listings/by-file
 cksum listings/feeds/* | cmp - before
