@@ -880,3 +880,31 @@ test "a run with --since doesn't overwrite the feeds of one that ran beside it" 
     expect column("pazar", "id").has("T1") == (results[0].exit_code == 0)
   })
 }
+
+fn unsold_refusal(outlet_name: Str, set: Str, id: Str) -> CommandResult {
+  refusal(
+    "the set {set} is sold, but {outlet_name}'s old feed lists it with {id}, which isn't. Add {id} "
+      + "to the sales or, if you still have it, record the copies that were sold in place of {set}"
+  )
+}
+
+test "a copy that left its set too late isn't put on sale when the set sells" with scenarios {
+  with_stall(() => {
+    expect run_command("stock outlets --out mon").exit_code == 0
+    write_file("stock", saved("stock").replace(`"set": "T1", "volumes": [1]`, `"volumes": [1]`))
+    expect run_after("T1\n", "--since mon --out tue") == unsold_refusal("pazar", "T1", "K4")
+    expect pazar_files("tue").all(file => file is none)
+
+    expect run_after("K5\nK6\n", "--since mon --out tue") == CommandResult {
+      stdout: "pazar: 4 listings; 0 copies and 0 sets held back; 1 to withdraw, 0 to update, 1 to add\n"
+        + "2 copies sold\n",
+    }
+
+    expect pazar_changes("tue") == ["withdraw T1 750.00 K4 K5 K6", "add K4 280.00 K4"]
+    expect run_after("T1\nK4\n", "--since mon --out wed").exit_code == 0
+    expect pazar_changes("wed") == ["withdraw T1 750.00 K4 K5 K6"]
+
+    // Without --since, the stock alone says what a set has.
+    expect run_after("T1\n").exit_code == 0 and column("pazar", "id") == ["K1", "K2", "K3", "K4"]
+  })
+}
