@@ -104,6 +104,18 @@ fn run(options: Options) {
     }
   }
 
+  // A copy that an outlet listed in a set that has since been sold counts as sold, so by the rules
+  // above it's in no feed.
+  claim before changes_output(_, outlet, _) {
+    any stock.read returned given {
+      any load_sales returned sold {
+        any load_old_feed(_, _, old_outlet) returned old_feed {
+          identical(old_outlet, outlet) and sold.cover(old_feed, given)
+        }
+      }
+    }
+  }
+
   whole_stock = load(options.stock.path(), source => stock.read(source))
   sales_files = options.sold.map(file => file.path())
   all_sales = load_sales(sales_files, whole_stock)

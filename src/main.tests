@@ -908,3 +908,74 @@ test "a copy that left its set too late isn't put on sale when the set sells" wi
     expect run_after("T1\n").exit_code == 0 and column("pazar", "id") == ["K1", "K2", "K3", "K4"]
   })
 }
+
+// Where a volume of the set Ş1 is on the day after it was uploaded.
+type Whereabouts = in_set | alone | in_other_set | cleared_out
+data Volume { today: Whereabouts, is_named_in_sales: Bool }
+
+// The first letter of the sets' ids and the volumes'.
+table Accent | letter: Str {
+  composed   | "Ş"
+  apart      | "S\u{327}"
+}
+
+// Only the second outlet takes sets.
+fn write_volumes(places: [Whereabouts], accent: Accent, format: Format) {
+  var copies = List<Text>()
+  for at, place in places {
+    set = match place {
+      :in_set => ", \"set\": \"{accent.letter}1\""
+      :in_other_set => ", \"set\": \"{accent.letter}2\""
+      :alone => ""
+      :cleared_out => continue
+    }
+
+    copies.push(
+      shop_book("{accent.letter}-{at}", "memed", "\"price\": 90, \"volumes\": [{at + 1}]{set}")
+    )
+  }
+
+  sets = [1, 2].map(number => "\{\"id\": \"{accent.letter}{number}\", \"price\": 750}")
+  write_inputs(shop_editions, copies, sets.join(", "), [
+    outlet("vitrin", fields: `, "takes_sets": false`),
+    outlet("pazar").replace("csv", format.name),
+  ])
+}
+
+test "a run is refused just when a sold set was uploaded with a copy that's now unsold" (
+  volumes: [Volume; 3],
+  is_set_sold: Bool,
+  is_other_set_sold: Bool,
+  accents: [Accent; 3],
+  format: Format,
+) with scenarios {
+  with_example(() => {
+    [on_monday, today, in_sales] = accents else panic("there are three")
+    write_volumes([:in_set, :in_set, :in_set], on_monday, format)
+    expect run_command("stock outlets --out mon").exit_code == 0
+    write_volumes(volumes.map(volume => volume.today), today, :csv)
+
+    var lines = "", unsold = List<Text>()
+    if is_set_sold { lines += "{in_sales.letter}1\n" }
+    if is_other_set_sold { lines += "{in_sales.letter}2\n" }
+    for at, volume in volumes {
+      if volume.today is :cleared_out { continue }
+
+      is_sold_in_set = volume.today is :in_set and is_set_sold
+        or volume.today is :in_other_set and is_other_set_sold
+      if volume.is_named_in_sales {
+        lines += "{in_sales.letter}-{at}\n"
+      } else if not is_sold_in_set {
+        unsold.push("{today.letter}-{at}")
+      }
+    }
+
+    result = run_after(lines, "--since mon --out o")
+    if is_set_sold and unsold.first() is some(id) {
+      expect result == unsold_refusal("pazar", "{today.letter}1", id)
+      expect pazar_files("o").all(file => file is none)
+    } else {
+      expect result.exit_code == 0 and column("vitrin", "id") == unsold
+    }
+  })
+}

@@ -1,5 +1,6 @@
 // The files of sales, which have the id of a copy or a set on each line.
 import unicode
+import ./listings { Listing }
 import ./stock { Book, BookSet, Id, Stock }
 
 // How many lines name each copy, and each set. They're kept apart since a copy's `set` may be
@@ -63,6 +64,21 @@ pub spec fn Sales.sells_set(self, set: BookSet, stock: Stock) -> Bool {
     or (any book in stock.copies { book.set == set.id }) and every book in stock.copies {
       if book.set == set.id { @sells_copy(book) }
     }
+}
+
+// A line names a set, and the feed lists that set with this copy, so its buyer may have the copy.
+pub spec fn Sales.sells_listed(self, id: Id, feed: [Listing]) -> Bool {
+  any row in feed {
+    (any set, _ in @sets { stock.is_same_id(set, row.id) })
+      and any listed in row.copies { stock.is_same_id(listed, id) }
+  }
+}
+
+// Each copy that the feed has in a sold set counts as sold, whatever set it's in today.
+pub spec fn Sales.cover(self, feed: [Listing], given: Stock) -> Bool {
+  every book in given.copies {
+    if @sells_listed(book.id, feed) { @sells_copy(book) }
+  }
 }
 
 pub fn Sales.has_copy(self, book: Book) -> Bool {

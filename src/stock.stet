@@ -16,6 +16,11 @@ fn is_id(text: Str) -> Bool {
     and not text.chars.any(c => c.is_space() or unicode.is_default_ignorable(c))
 }
 
+// They differ at most in how their accents were typed.
+pub spec fn is_same_id(one: Id, other: Id) -> Bool {
+  unicode.nfc_spec(one) == unicode.nfc_spec(other)
+}
+
 pub table DefectKind | label: Str {
   missing_pages      | "Eksik sayfa"
   torn_pages         | "Yırtık sayfa"
