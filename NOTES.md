@@ -56,6 +56,7 @@
 - Each output file is replaced whole. If a run is cut short, some may still be the last run's.
 - A feed whose outlet is gone is pointed out, but not deleted.
 - Selling a set sells all its copies, and a set whose copies are all sold is sold. A set with no copies is only sold if a line names it. What's sold is neither listed nor held back.
+- If sold sets were uploaded with several copies that are now unsold, the refusal names one: the first in the old feed of the first outlet that has any. Those ids match however their accents were typed. An old feed of no outlet isn't consulted.
 - A partly sold set is held back everywhere, and isn't in the catalog. Where sets are taken, the reason names its first sold copy in the stock's order, whatever else is wrong.
 - A sold copy still counts in the rules about how many volumes its set's work has.
 - A sale's id matches however its accents were typed, but not in another case. A file of sales is UTF-8, and a carriage return alone doesn't end a line.

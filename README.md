@@ -34,6 +34,7 @@ Apply each file in tmp/tue/changes at its outlet, from the top down. Once they'r
 
 **`--sold FILE`** has every sale so far, in UTF-8, with one id on a line. Repeat it for several files, which count as if their lines were in one.
 - Selling a set sells all its copies. What's sold is in no feed, nor in the catalog or held-back.csv.
+- With `--since`, the run stops if a line names a set, and an outlet's old feed lists that set with a copy that's in the stock and unsold. Say that you took K4 out of T1, but T1 sold before you uploaded again. Add K4 to the sales or, if you still have it, record K5 and K6 in place of T1. **Without `--since`, a set's sale goes by today's stock alone,** so K4 would go on sale.
 - A set with only some copies sold is held back, and its other copies are offered alone if they have prices.
 - A copy that's sold more than once, by its own id or its set's, is named on standard error.
 - An id that isn't in the stock stops the run. If you clear out a sold volume along with its line, its set goes back on sale without it, so reprice the set first.

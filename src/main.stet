@@ -126,6 +126,9 @@ fn run(options: Options) {
 
   plans = load(options.outlets.path(), source => outlets.read(source))
     .map(outlet => (outlet, feeds.plan(items, outlet)))
+  prove stock_as_read.has_distinct_ids() and items.are_of(stock_as_read, all_sales)
+  prove every (outlet, feed) in plans { feed == feeds.plan(items, outlet) }
+  prove every (outlet, feed) in plans { feed.is_true_to(stock_as_read, all_sales, outlet) }
 
   folder = options.out.path()
   last_run = options.since?.path()
@@ -135,8 +138,13 @@ fn run(options: Options) {
     outputs.push(feed_output(folder, outlet, feed))
     var line = summary(outlet, feed)
     if last_run is some(since) {
+      uploaded = load_old_feed(since, old_names, outlet)
+      if all_sales.first_leaver(uploaded, items) is some(leaver) {
+        fail Failure.bad_input(leaver_message(leaver, outlet))
+      }
+
       proof feeds.true_feed_has_no_clash(feed, stock_as_read, all_sales, outlet)
-      changed = changes.between(load_old_feed(since, old_names, outlet), feed.listings())
+      changed = changes.between(uploaded, feed.listings())
       outputs.push(changes_output(folder, outlet, changed))
       line += "; {changes_summary(changed)}"
     }
@@ -188,6 +196,13 @@ fn load_old_feed(since: Path, names: [Text], outlet: Outlet) -> List<Listing> {
     else =>
       fail Failure.bad_input("{since}/feeds has both {outlet.name}.csv and {outlet.name}.json")
   }
+}
+
+// Only the seller knows whether the set's buyer got the copy.
+fn leaver_message(leaver: sales.Leaver, outlet: Outlet) -> Text {
+  "the set {leaver.set} is sold, but {outlet.name}'s old feed lists it with {leaver.id}, which "
+    + "isn't. Add {leaver.id} to the sales or, if you still have it, record the copies that were "
+    + "sold in place of {leaver.set}"
 }
 
 fn feed_output(folder: Path, outlet: Outlet, feed: Feed) -> Output {

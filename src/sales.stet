@@ -1,13 +1,17 @@
 // The files of sales, which have the id of a copy or a set on each line.
 import unicode
 import ./listings { Listing }
-import ./stock { Book, BookSet, Id, Stock }
+import ./offers { Items }
+import ./stock { Book, BookSet, Id, Spellings, Stock }
 
 // How many lines name each copy, and each set. They're kept apart since a copy's `set` may be
 // mistyped as another copy's id.
 pub data Sales { copies: Map<Id, Int> = Map(), sets: Map<Id, Int> = Map() }
 
 pub data SoldCopy { id: Id, times: Int }
+
+// An unsold copy that's no longer in the sold set that an outlet listed it in.
+pub data Leaver { id: Id, set: Id }
 
 pub type Invalid = not_utf8 | unknown_id(line_number: Int, id: Text)
 
@@ -25,9 +29,8 @@ pub data InvalidFile { at: Int, reason: Invalid }
 
 // The files count as if their lines were in one.
 pub fn read(sources: [List<u8>], stock: Stock) -> Sales {
-  // As in the stock, it doesn't matter how an accent was typed.
-  copy_ids = Map.of(stock.copies, book => (unicode.nfc(book.id), book.id))
-  set_ids = Map.of(stock.sets, set => (unicode.nfc(set.id), set.id))
+  copy_ids = Spellings.of(stock.copies.map(book => book.id))
+  set_ids = Spellings.of(stock.sets.map(set => set.id))
   var sales = Sales {}
   for at, source in sources {
     sales.add_file(source, copy_ids, set_ids) catch reason { fail InvalidFile { at, reason } }
@@ -36,16 +39,15 @@ pub fn read(sources: [List<u8>], stock: Stock) -> Sales {
   sales
 }
 
-fn Sales.add_file(edit self, source: [u8], copy_ids: Map<Text, Id>, set_ids: Map<Text, Id>) {
+fn Sales.add_file(edit self, source: [u8], copy_ids: Spellings, set_ids: Spellings) {
   text = source.utf8() else fail Invalid.not_utf8
   for at, line in text.lines() {
     written = unicode.trim(line.trim_prefix("\u{feff}"))
     if written.is_empty() { continue }
 
-    composed = unicode.nfc(written)
-    if copy_ids.get(composed) is some(id) {
+    if copy_ids.find(written) is some(id) {
       @copies.increment(id)
-    } else if set_ids.get(composed) is some(id) {
+    } else if set_ids.find(written) is some(id) {
       @sets.increment(id)
     } else {
       fail Invalid.unknown_id(at + 1, written)
@@ -95,6 +97,30 @@ pub fn Sales.has_set(self, set: BookSet, members: [Book]) -> Bool {
   }
 
   @sets.has(set.id) or not members.is_empty() and members.all(book => @has_copy(book))
+}
+
+pub fn Sales.first_leaver(self, feed: [Listing], items: Items) -> Leaver? {
+  claim every given: Stock {
+    if items.are_of(given, self) and result is none { @cover(feed, given) }
+  }
+
+  if @sets.is_empty() { return none }
+
+  sold_sets = Spellings.of(@sets.keys())
+  unsold = Spellings.of(items.copies.filter_map(item => if item.outcome is :sold {
+    none
+  } else {
+    item.label.id
+  }))
+
+  for row in feed {
+    set = sold_sets.find(row.id) else continue
+    for listed in row.copies {
+      if unsold.find(listed) is some(id) { return Leaver { id, set } }
+    }
+  }
+
+  none
 }
 
 // Each copy that's sold, once, in the stock's order.

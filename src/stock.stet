@@ -17,8 +17,30 @@ fn is_id(text: Str) -> Bool {
 }
 
 // They differ at most in how their accents were typed.
-pub spec fn is_same_id(one: Id, other: Id) -> Bool {
+pub spec fn is_same_id(one: [u8], other: [u8]) -> Bool {
   unicode.nfc_spec(one) == unicode.nfc_spec(other)
+}
+
+// Some ids, each as its own entry spells it.
+pub type Spellings { by_composed: Map<Text, Id> }
+
+pub spec fn Spellings.has(self, typed: [u8]) -> Bool {
+  any composed, _ in @by_composed { composed == unicode.nfc_spec(typed) }
+}
+
+pub fn Spellings.of(ids: [Id]) -> Spellings {
+  claim every id in ids { result.has(id) }
+
+  var by_composed = Map<Text, Id>()
+  for id in ids { by_composed[unicode.nfc(id)] = id }
+  Spellings { by_composed }
+}
+
+// It doesn't matter how the accents were typed.
+pub fn Spellings.find(self, typed: Str) -> Id? {
+  claim (result is not none) == @has(typed)
+
+  @by_composed.get(unicode.nfc(typed))
 }
 
 pub table DefectKind | label: Str {

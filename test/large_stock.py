@@ -225,10 +225,21 @@ for name, text in [("stock.json", json.dumps({"editions": [*editions.values()], 
                    ("outlets.json", json.dumps(outlets)), ("sold.txt", "\n".join(sales))]:
     with open(name, "w") as file:
         file.write(text)
-run = subprocess.run([os.environ["PROGRAM"], *"stock.json outlets.json --out next --sold sold.txt --since out".split()],
-                     check=True, capture_output=True, text=True)
+next_day = [os.environ["PROGRAM"], *"stock.json outlets.json --out next --sold sold.txt --since out".split()]
 
+# Some sold sets were uploaded with a copy that has left them since. The run is refused until those are recorded too.
 named = collections.Counter(sales)
+leavers = {id: row["id"] for old in old_feeds for row in old if named[row["id"]] for id in row["copies"]
+           if not named[id] and not named[copies[id].get("set")]}
+run = subprocess.run(next_day, capture_output=True, text=True)
+set_id, id = re.match(r"sahaf: the set (\S+) is sold, but \w+'s old feed lists it with (\S+),", run.stderr).groups()
+assert run.returncode == 2 and leavers[id] == set_id and not os.path.exists("next")
+
+with open("late.txt", "w") as file:
+    file.write("\n".join(leavers))
+run = subprocess.run([*next_day, "--sold", "late.txt"], check=True, capture_output=True, text=True)
+
+named.update(list(leavers))
 times_sold = {id: named[id] + named[book.get("set")] for id, book in copies.items()}
 unsold = [id for id in [*copies, *set_ids] if not all(times_sold[book["id"]] for book in books_of(id))]
 assert run.stderr.splitlines() == [f"sahaf: {id} was sold more than once" for id in copies if times_sold[id] > 1]
@@ -267,7 +278,7 @@ assert sorted(re.findall(r" · Ada · (.*?)</span>", read("catalog.html", "next"
 BANNED = {"ışık", "izmir", "kâğıt", "1987", "baskı", "leke"}
 with open("outlets.json", "w") as file:
     json.dump([{**outlet, "banned_words": [*map(upper, sorted(BANNED))]} for outlet in outlets], file)
-subprocess.run([os.environ["PROGRAM"], *"stock.json outlets.json --out third --sold sold.txt".split()],
+subprocess.run([os.environ["PROGRAM"], *"stock.json outlets.json --out third --sold sold.txt --sold late.txt".split()],
                check=True, capture_output=True)
 
 
