@@ -979,3 +979,26 @@ test "a run is refused just when a sold set was uploaded with a copy that's now 
     }
   })
 }
+
+test "a copy is in its set and its edition however their accents were typed, but not their case"
+    with scenarios {
+  with_example(() => {
+    editions = `
+      {"id": "sefiller", "title": "Sefiller", "volume_count": 2},
+      {"id": "çalıkuşu", "title": "Çalıkuşu"}
+      `
+    copies = [
+      shop_book("K1", "sefiller", `"set": "Ş1", "volumes": [1]`),
+      shop_book("K2", "sefiller", `"set": "S\u03271", "volumes": [2]`),
+      shop_book("K3", `c\u0327alıkus\u0327u`, `"price": 60`),
+      shop_book("K4", "Çalıkuşu", `"price": 60`),
+    ]
+    expect run_on(editions, copies, `{"id": "Ş1", "price": 900}`, [outlet("pazar")])
+      == CommandResult { stdout: "pazar: 2 listings; 1 copy and 0 sets held back\n" }
+    expect saved("o/feeds/pazar.csv").lines()[1..] == [
+      "Ş1,Ada Sahaf,Sefiller 2 Cilt Takım,,,,,,,,,,Kitap,İyi,900.00,Sefiller.,K1 K2",
+      "K3,Ada Sahaf,Çalıkuşu,,,,,,,,,,Kitap,İyi,60.00,Çalıkuşu.,K3",
+    ]
+    expect held_back("o") == ["pazar K4: there's no edition Çalıkuşu"]
+  })
+}
