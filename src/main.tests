@@ -1002,3 +1002,40 @@ test "a copy is in its set and its edition however their accents were typed, but
     expect held_back("o") == ["pazar K4: there's no edition Çalıkuşu"]
   })
 }
+
+data Naming { set: Accent, edition: Accent }
+
+// A whole set, whose own entries are spelled one way and whose copies may name them in others.
+fn write_set(entries: Naming, names: [Naming]) {
+  copies = List.filled_by(
+    names.size,
+    at => shop_book(
+      "K{at + 1}",
+      "{names[at].edition.letter}iirler",
+      "\"price\": 90, \"set\": \"{names[at].set.letter}1\", \"volumes\": [{at + 1}]",
+    ),
+  )
+  write_inputs(
+    "\{\"id\": \"{entries.edition.letter}iirler\", \"title\": \"Şiirler\", \"volume_count\": {names.size}}",
+    copies,
+    "\{\"id\": \"{entries.set.letter}1\", \"price\": 750}",
+    [outlet("pazar"), outlet("vitrin", fields: `, "takes_sets": false`).replace("csv", "json")],
+  )
+}
+
+test "retyping the accents in a copy's set or edition changes nothing" (
+  entries: Naming,
+  names: [Naming; 3],
+) with scenarios {
+  with_example(() => {
+    for sale_lines in ["K2", "Ş1", ""] {
+      write_set(entries, [entries, entries, entries])
+      as_entered = run_after(sale_lines, "--out same")
+      write_set(entries, names)
+      expect run_after(sale_lines) == as_entered and usual_files("o") == usual_files("same")
+    }
+
+    expect column("pazar", "id") == ["{entries.set.letter}1"]
+    expect column("pazar", "copies") == ["K1 K2 K3"]
+  })
+}

@@ -107,9 +107,21 @@ pub spec fn Stock.has_no_shared_id(self) -> Bool {
   }
 }
 
+// A copy that names an edition or a set spells its id as the entry does, so `==` finds the entry.
+spec fn Stock.has_exact_references(self) -> Bool {
+  every book in @copies {
+    (every edition in @editions {
+      if is_same_id(book.edition, edition.id) { book.edition == edition.id }
+    }) and every set in @sets {
+      if book.set is some(id) and is_same_id(id, set.id) { id == set.id }
+    }
+  }
+}
+
 // An unknown field is refused, since a misspelled "defects" would hide a copy's faults.
 pub fn read(source: [u8]) -> Stock {
   claim if succeeds { result.has_distinct_ids() and result.has_no_shared_id() }
+  claim if succeeds { result.has_exact_references() }
 
   stock = json.decode_strict<Stock>(source)
   check_distinct(stock.editions.map(edition => edition.id))
