@@ -21,6 +21,7 @@
 15. Banning words doesn't change a description that had none of them.
 16. No sale that I give the program is ignored.
 17. A run with `--since` never overwrites a feed.
+18. Retyping the accents in a copy's `set` or `edition` changes no listing.
 
 ## Other rules
 - An unknown field, a value of the wrong form or an id that's used twice stops the whole run, since a misspelled field could hide a fault. Copies and sets can't share an id. An id can't have a space or an invisible character, and two that differ only in how an accent was typed count as one used twice.

@@ -47,7 +47,7 @@ Apply each file in tmp/tue/changes at its outlet, from the top down. Once they'r
 - An old feed that belongs to no outlet is named on standard error, and its listings are yours to withdraw. A file in changes/ that the run didn't write is named too, so don't upload it.
 
 ## The stock
-See [example/stock.json](example/stock.json). It has three lists, and every entry has an `id` of one word.
+See [example/stock.json](example/stock.json). It has three lists, and every entry has an `id` of one word. A copy's `edition` and `set` match an id however their accents were typed, but not in another case. A feed gives each id as its own entry spells it.
 
 - **`editions`** have any of these details: `title`, `subtitle`, `authors` (a list), `translator`, `publisher`, `year`, `printing`, `isbn`, `language`, `binding`, `pages`, `category` (such as `Edebiyat/Roman`) and `volume_count`.
 - **`copies`** have a `seller`, an `edition` and a `grade`: `new`, `like_new`, `very_good`, `good`, `fair` or `poor`. A copy inherits its edition's details, and may override any, but it's held back if its `volume_count` is lower than its edition's or its set's. If its own `year` differs from its edition's, it doesn't inherit the `printing`, which is then unknown unless it gives one. It may also have:

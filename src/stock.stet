@@ -30,6 +30,9 @@ pub spec fn Spellings.has(self, typed: [u8]) -> Bool {
 
 pub fn Spellings.of(ids: [Id]) -> Spellings {
   claim every id in ids { result.has(id) }
+  claim every composed, id in result.by_composed {
+    ids.has(id) and composed == unicode.nfc_spec(id)
+  }
 
   var by_composed = Map<Text, Id>()
   for id in ids { by_composed[unicode.nfc(id)] = id }
@@ -107,35 +110,70 @@ pub spec fn Stock.has_no_shared_id(self) -> Bool {
   }
 }
 
-// A copy that names an edition or a set spells its id as the entry does, so `==` finds the entry.
-spec fn Stock.has_exact_references(self) -> Bool {
-  every book in @copies {
-    (every edition in @editions {
-      if is_same_id(book.edition, edition.id) { book.edition == edition.id }
-    }) and every set in @sets {
-      if book.set is some(id) and is_same_id(id, set.id) { id == set.id }
-    }
+// If it's one of these ids, it's spelled as that one is.
+spec fn is_exact(typed: Id, ids: [Id]) -> Bool {
+  every id in ids {
+    if is_same_id(typed, id) { typed == id }
   }
+}
+
+// A copy spells its edition's id and its set's as their entries do, so `==` finds those.
+spec fn Book.has_exact_references(self, edition_ids: [Id], set_ids: [Id]) -> Bool {
+  is_exact(@edition, edition_ids) and if @set is some(id) { is_exact(id, set_ids) }
 }
 
 // An unknown field is refused, since a misspelled "defects" would hide a copy's faults.
 pub fn read(source: [u8]) -> Stock {
   claim if succeeds { result.has_distinct_ids() and result.has_no_shared_id() }
-  claim if succeeds { result.has_exact_references() }
+  claim if succeeds {
+    every book in result.copies {
+      book.has_exact_references(
+        result.editions.map(edition => edition.id),
+        result.sets.map(set => set.id),
+      )
+    }
+  }
 
-  stock = json.decode_strict<Stock>(source)
-  check_distinct(stock.editions.map(edition => edition.id))
+  var stock = json.decode_strict<Stock>(source)
+  edition_ids = stock.editions.map(edition => edition.id)
+  set_ids = stock.sets.map(set => set.id)
+  check_distinct(edition_ids)
 
   // Copies and sets are listed side by side in a feed, so they can't share an id either.
-  check_distinct(stock.copies.map(book => book.id) + stock.sets.map(set => set.id))
+  check_distinct(stock.copies.map(book => book.id) + set_ids)
+
+  respell(edit stock.copies, edition_ids, set_ids)
   stock
 }
 
+fn respell(edit copies: List<Book>, edition_ids: [Id], set_ids: [Id]) {
+  proved require every id in edition_ids { is_exact(id, edition_ids) }
+  proved require every id in set_ids { is_exact(id, set_ids) }
+  claim copies.size == (old copies).size and every at, book in copies {
+    book.id == (old copies)[at].id and book.has_exact_references(edition_ids, set_ids)
+  }
+
+  editions = Spellings.of(edition_ids)
+  sets = Spellings.of(set_ids)
+  for at, edit book in copies {
+    invariant every earlier in copies[..at] { earlier.has_exact_references(edition_ids, set_ids) }
+
+    if editions.find(book.edition) is some(id) { book.edition = id }
+    if book.set is some(typed) and sets.find(typed) is some(id) { book.set = id }
+  }
+}
+
 pub fn check_distinct(ids: [Id]) {
-  claim if succeeds { ids.all_distinct(id => id) }
+  claim if succeeds {
+    ids.all_distinct(id => id) and every id in ids { is_exact(id, ids) }
+  }
 
   var seen = Set<Text>()
-  for id in ids {
+  for at, id in ids {
+    invariant every earlier in ids[..at] {
+      is_exact(earlier, ids[..at]) and any known in seen { known == unicode.nfc_spec(earlier) }
+    }
+
     composed = unicode.nfc(id)  // A Ş may have been typed as an S and a cedilla.
     if seen.has(composed) { fail RepeatedId { id } }
     seen.add(composed)
