@@ -10,6 +10,17 @@ test "given names become initials" {
   expect of_name("Fuzuli").map(forms => forms.1) == ["Fuzuli"]
 }
 
+fn shortest(name: Str) -> Text { of_name(name).map(forms => forms.1).join(" ") }
+
+test shortest {
+  "Halil İnalcık v.d."   => "H. İnalcık v.d."
+  "Mehmet Kaplan haz."   => "M. Kaplan haz."
+  "Alexandre Dumas fils" => "A. Dumas fils"
+  "Tarık Dursun K."      => "T. Dursun K."
+  "Tanpınar A. H."       => "Tanpınar A. H."
+  "Ahmet Mithat Efendi"  => "A. M. Efendi"
+}
+
 table Person  | full: Str              | short: Str {
   plain       | "Azra Erhat"           | "A. Erhat"
   three_names | "İhsan Oktay Anar"     | "İ. O. Anar"
@@ -41,7 +52,7 @@ test "each person keeps their surname, however they're listed" (
   case: turkish.Case,
 ) {
   full = first.full + others.map(((joiner, person)) => joiner.text + person.full).join("")
-  shortest = first.short
+  expected = first.short
     + others
       .map(((joiner, person)) => {
         // Without a space before it, a given name is part of the word that has the last surname.
@@ -49,8 +60,7 @@ test "each person keeps their surname, however they're listed" (
         joiner.text + (person.full.words().list()[..1] + person.short.words().list()[1..]).join(" ")
       })
       .join("")
-  short = of_name(case.apply(full)).map(forms => forms.1).join(" ")
-  expect turkish.lower(short) == turkish.lower(shortest)
+  expect turkish.lower(shortest(case.apply(full))) == turkish.lower(expected)
 }
 
 test "an L in a name isn't a numeral" {

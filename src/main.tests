@@ -1039,3 +1039,46 @@ test "retyping the accents in a copy's set or edition changes nothing" (
     expect column("pazar", "copies") == ["K1 K2 K3"]
   })
 }
+
+test "a surname stays whole before v.d., haz., fils or an initial" with scenarios {
+  with_example(() => {
+    authors: List<Text> = [
+      "Halil İnalcık v.d.",
+      "Mehmet Kaplan haz.",
+      "Alexandre Dumas fils",
+      "Tarık Dursun K.",
+      "Uzunçarşılı İ. H.",
+      "Ahmet H. Tanpınar",
+      "Ahmet Mithat Efendi",
+    ]
+    copies = List.filled_by(authors.size, at => {
+      translator = if at == 2 { `, "translator": "Tarık Dursun K"` } else { "" }
+      book("K{at + 1}", "e", "\"price\": 90, \"authors\": [\"{authors[at]}\"]{translator}")
+    })
+
+    both = [
+      outlet("pazar", `"title": 80, "author": 15, "translator": 13`),
+      outlet("dar", `"title": 24`, `, "title_case": "upper"`),
+    ]
+    counts = "7 listings; 0 copies and 0 sets held back"
+    expect run_on(`{"id": "e", "title": "Yazılar"}`, copies, "", both)
+      == CommandResult { stdout: "pazar: {counts}\ndar: {counts}\n" }
+
+    expect column("pazar", "author") == [
+      "H. İnalcık v.d.", "M. Kaplan haz.", "A. Dumas fils", "Tarık Dursun K.", "", "A. H. Tanpınar",
+      "A. M. Efendi",
+    ]
+    expect column("pazar", "translator")[2] == "T. Dursun K"
+    expect column("pazar", "title") == authors.map(author => "Yazılar - {author}")
+    expect column("dar", "author") == authors
+    expect column("dar", "title") == [
+      "YAZILAR",
+      "YAZILAR - M. KAPLAN HAZ.",
+      "YAZILAR - A. DUMAS FİLS",
+      "YAZILAR - T. DURSUN K.",
+      "YAZILAR",
+      "YAZILAR - A. H. TANPINAR",
+      "YAZILAR - A. M. EFENDİ",
+    ]
+  })
+}
