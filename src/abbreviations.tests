@@ -21,18 +21,21 @@ test shortest {
   "Ahmet Mithat Efendi"  => "A. M. Efendi"
 }
 
-table Person  | full: Str              | short: Str {
-  plain       | "Azra Erhat"           | "A. Erhat"
-  three_names | "İhsan Oktay Anar"     | "İ. O. Anar"
-  one_name    | "Fuzuli"               | "Fuzuli"
-  initial     | "A. Kadir"             | "A. Kadir"
-  particle    | "Guy de Maupassant"    | "G. de Maupassant"
-  inverted    | "Günyol, Vedat"        | "Günyol, Vedat"
-  editor      | "Halil İnalcık (haz.)" | "H. İnalcık (haz.)"
-  and_others  | "İlber Ortaylı vd."    | "İ. Ortaylı vd."
-  junior      | "Kurt Vonnegut Jr."    | "K. Vonnegut Jr."
-  sultan      | "III Selim"            | "III Selim"
-  king        | "Henry VIII"           | "Henry VIII"
+table Person    | full: Str              | short: Str {
+  plain         | "Azra Erhat"           | "A. Erhat"
+  three_names   | "İhsan Oktay Anar"     | "İ. O. Anar"
+  one_name      | "Fuzuli"               | "Fuzuli"
+  initial       | "A. Kadir"             | "A. Kadir"
+  particle      | "Guy de Maupassant"    | "G. de Maupassant"
+  inverted      | "Günyol, Vedat"        | "Günyol, Vedat"
+  editor        | "Halil İnalcık (haz.)" | "H. İnalcık (haz.)"
+  and_others    | "İlber Ortaylı vd."    | "İ. Ortaylı vd."
+  junior        | "Kurt Vonnegut Jr."    | "K. Vonnegut Jr."
+  dotted_others | "Halil İnalcık v.d."   | "H. İnalcık v.d."
+  son           | "Alexandre Dumas fils" | "A. Dumas fils"
+  last_initial  | "Tarık Dursun K."      | "T. Dursun K."
+  sultan        | "III Selim"            | "III Selim"
+  king          | "Henry VIII"           | "Henry VIII"
 }
 
 table Joiner  | text: Str {

@@ -171,3 +171,70 @@ test "at every limit, an institution is shown whole or not at all, and a person 
     expect listing.translator == [name].first_where(form => form.char_count() <= max)
   }
 }
+
+table GivenName | full: Str | short: Str {
+  plain         | "Halil"   | "H."
+  dotted        | "İhsan"   | "İ."
+  initial       | "H."      | "H."
+  bare_initial  | "L"       | "L"
+  hyphenated    | "J.-M."   | "J.-M."
+  particle      | "de"      | "de"
+  father        | "Père"    | "P."
+}
+
+table Ending  | text: Str {
+  and_others  | "v.d."
+  editor      | "haz."
+  son         | "fils"
+  father      | "père"
+  initial     | "K."
+  letter      | "Ş"
+  in_brackets | "(editör)"
+  junior      | "Jr"
+  numeral     | "II"
+}
+
+table Between | text: Str {
+  comma       | ", "
+  semicolon   | "; "
+  dash        | " - "
+  slash       | " / "
+  ampersand   | " & "
+  conjunction | " ve "
+}
+
+data Name { given: List<GivenName>, endings: List<Ending> } where given.size <= 3, endings.size <= 2
+
+fn Name.text(self, is_short: Bool) -> Text {
+  given = @given.map(name => "{if is_short { name.short } else { name.full }} ").join("")
+  given + "Kaplan" + @endings.map(ending => " {ending.text}").join("")
+}
+
+test "in a title and in the fields, each person's given names are shortened, and nothing else" (
+  first: Name,
+  second: Name?,
+  between: Between,
+  case: turkish.Case,
+) {
+  people: List<Name> = if second is some(name) { [first, name] } else { [first] }
+  full = people.map(name => name.text(is_short: false))
+  short = people.map(name => name.text(is_short: true))
+  fields = "\"price\": 1, \"title\": \"Rehber\", \"category\": \"Edebiyat\", "
+    + "\"authors\": {json.encode(full)}, \"translator\": \"{full.join(between.text)}\""
+  offer = offer_of([book("k", "blank", fields)])
+  (title, author, translator) =
+    ("Rehber - {short.join(", ")}", short.join(", "), short.join(between.text))
+
+  for lack in [0, 1] {
+    limits = "\"title\": {title.char_count() - lack}, \"author\": {author.char_count() - lack}, "
+      + "\"translator\": {translator.char_count() - lack}"
+    listing = list(offer, outlet_with(limits, ", \"title_case\": \"{case.name}\""))
+    if lack == 0 {
+      expect turkish.lower(listing.title) == turkish.lower(title)
+      expect listing.author == author and listing.translator == translator
+    } else {
+      expect listing.title == case.apply("Rehber")
+      expect listing.author is none and listing.translator is none
+    }
+  }
+}
