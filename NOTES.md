@@ -41,6 +41,7 @@
 - Categories match in any case, by Turkish rules.
 - An author, translator or publisher that's too long for its field is abbreviated. If it still doesn't fit, it's left out, or the copy is held back if the field is required.
 - Only given names become initials. A word stays whole if it ends a person's name, as it does before a comma, "ve" or "(haz.)", or if it has punctuation, as "Jean-Paul" does.
+- Each person in a text has their own surname, and the words after it stay whole too. A comma, semicolon, slash, "&" or dash ends a person, even without spaces, and so do "ve", a bracket and the like. A hyphen between initials doesn't, so "Louis J.-M. Daguerre" is one person, and so is "Tarık Dursun K.-A. Kadir".
 - In a name, only a numeral of I, V and X keeps the word before it whole, as in "Henry VIII". An L doesn't, so "Samuel L Jackson" can become "S. L Jackson".
 - Only a text's last word makes it an institution, so the translators "Türk Dil Kurumu, Azra Erhat" can become "T. D. Kurumu, A. Erhat".
 - Punctuation around an institution's last word is ignored, so "Türk Dil Kurumu." stays whole too.

@@ -90,6 +90,8 @@ A title always has its volume, and ends with a warning such as `(EKSİK SAYFA)` 
 
 "C.", "Tk." and "Bs." are only used in the volume and the printing that the program adds, so "Cilt Bakımı" stays whole.
 
+An author's or translator's given names may become initials, in the title and in their own field, but the surname stays whole. That's a person's last word that has no full stop, isn't a single letter, and isn't "fils" or "père" in any case by Turkish rules. So "Halil İnalcık v.d." can become "H. İnalcık v.d.", and "Tanpınar A. H." is whole or left out. Nothing else tells a surname, so "Ahmet Mithat Efendi" still becomes "A. M. Efendi".
+
 An author or translator is shown whole or not at all, in the title and in its own field, if its last word is Kurumu, Bakanlığı, Başkanlığı, Müdürlüğü, Üniversitesi, Enstitüsü, Belediyesi, Vakfı or Derneği, in any case by Turkish rules. Nothing else tells an institution from a person. So "Türk Hava Yolları" can still become "T. H. Yolları", and "Türk Dil Kurumu (haz.)" can become "T. D. Kurumu (haz.)". Only the last word of the whole text counts, even if it names several translators.
 
 Title case lowers capitals only in a text that's all capitals. There, three or more letters after a hyphen start with a capital, and a word of just I, V, X and L stays as a Roman numeral: "Türkçe-İngilizce", "Kitab-ül Hiyel", "Belleten XLII". It goes by the letters and not their meaning, so it has limits:
@@ -134,7 +136,7 @@ Only tested:
 - the reason that's given for holding something back;
 - the order of the faults, that a set whose volumes match isn't said to be mixed, and all else that a description says, such as the printing;
 - that a set has one seller, and no offer has a volume twice;
-- which words and sentences are preferred when room is short, that a title's words keep their order and `…` marks those that it lost, and that a surname never becomes an initial, which [REVIEWS.md](REVIEWS.md) shows to fail for some names;
+- which words and sentences are preferred when room is short, that a title's words keep their order and `…` marks those that it lost, and that a surname never becomes an initial;
 - that "C.", "Tk." and "Bs." don't replace a seller's own words, and that an institution is shown whole or not at all;
 - that a ban leaves titles, the other fields and the catalog as they were;
 - which letters get capitals, and the catalog's ties;

@@ -89,9 +89,13 @@ pub fn of_name(name: Str) -> List<(Text, Text)> {
 
   words = name.words().list()
   is_institution = words.last() is some(last) and ends_institution(last)
+  is_before_surname = before_surnames(words)
   var forms = List<(Text, Text)>()
   for at, word in words {
-    is_given_name = not is_institution and words.get(at + 1) is some(next) and continues_name(next)
+    is_given_name = not is_institution
+      and words.get(at + 1) is some(next)
+      and continues_name(next)
+      and is_before_surname[at]
     forms.push((word, if is_given_name { initial(word) } else { word }))
   }
 
@@ -103,9 +107,11 @@ const institution_endings: List<Text> = [
   "vakfı", "derneği",
 ]
 
-// Punctuation is ignored, since in a title a comma follows each author but the last.
-fn ends_institution(word: Str) -> Bool {
-  institution_endings.has(turkish.lower(unicode.trim_where(word, c => not unicode.is_letter(c))))
+fn ends_institution(word: Str) -> Bool { institution_endings.has(bare_form(word)) }
+
+// Punctuation around it is ignored, since in a title a comma follows each author but the last.
+fn bare_form(word: Str) -> Text {
+  turkish.lower(unicode.trim_where(word, c => not unicode.is_letter(c)))
 }
 
 const words_after_surnames: List<Text> = ["ve", "ile", "and", "et", "und", "vd", "jr", "sr"]
@@ -117,6 +123,39 @@ fn continues_name(word: Str) -> Bool {
   // A ruler's number needs no L, which in a name is likelier to be an initial or part of "LIV".
   is_numeral = letters.chars.all(c => c is 'I' | 'V' | 'X') and not rest.starts_with(".")
   not (letters.is_empty() or is_numeral or words_after_surnames.has(turkish.lower(letters)))
+}
+
+// Says for each word whether a later word of the same person could be their surname.
+fn before_surnames(words: [Str]) -> List<Bool> {
+  var is_before = List.filled(words.size, false)
+  for at in reverse 1..words.size {
+    word = words[at]
+    if not continues_name(word) and not is_initial(word) { continue }
+
+    (own, rest) = unicode.split_prefix_where(word, c => not ends_person(c, word))
+    is_before[at - 1] = (rest.is_empty() and is_before[at]) or can_be_surname(own)
+  }
+
+  is_before
+}
+
+// A person may end inside a word, as in "K.,Azra" or "fils-Azra", but not in "J.-M.".
+fn ends_person(c: Char, word: Str) -> Bool {
+  c is ',' | ';' | '/' | '&' or (is_dash(c) and not is_initial(word))
+}
+
+fn is_dash(c: Char) -> Bool { c is '-' | '\u{2010}'..='\u{2015}' }
+
+// It's one letter, as "V" and "K." are, or several that are hyphenated.
+fn is_initial(word: Str) -> Bool {
+  unicode.split_where(word, c => is_dash(c)).all(piece => bare_form(piece).char_count() == 1)
+}
+
+const generations: List<Text> = ["fils", "père"]
+
+fn can_be_surname(word: Str) -> Bool {
+  bare = bare_form(word)
+  not word.contains(".") and bare.char_count() > 1 and not generations.has(bare)
 }
 
 // Particles such as "de" and "von" and numerals stay as they are. So does a word with punctuation,

@@ -13,12 +13,21 @@ test "given names become initials" {
 fn shortest(name: Str) -> Text { of_name(name).map(forms => forms.1).join(" ") }
 
 test shortest {
-  "Halil İnalcık v.d."   => "H. İnalcık v.d."
-  "Mehmet Kaplan haz."   => "M. Kaplan haz."
-  "Alexandre Dumas fils" => "A. Dumas fils"
-  "Tarık Dursun K."      => "T. Dursun K."
-  "Tanpınar A. H."       => "Tanpınar A. H."
-  "Ahmet Mithat Efendi"  => "A. M. Efendi"
+  "Halil İnalcık v.d."          => "H. İnalcık v.d."
+  "Mehmet Kaplan haz."          => "M. Kaplan haz."
+  "Alexandre Dumas fils"        => "A. Dumas fils"
+  "Tarık Dursun K."             => "T. Dursun K."
+  "Tanpınar A. H."              => "Tanpınar A. H."
+  "Alexandre Dumas PÈRE"        => "A. Dumas PÈRE"
+  "ALEXANDRE DUMAS FİLS"        => "A. DUMAS FİLS"
+  "ALEXANDRE DUMAS FILS"        => "A. D. FILS"
+  "Ahmet Hamdi Tanpınar."       => "A. Hamdi Tanpınar."
+  "Louis J.-M. Daguerre"        => "L. J.-M. Daguerre"
+  "Tarık Dursun K.-A. Kadir"    => "T. D. K.-A. Kadir"
+  "Tarık Dursun K. - A. Kadir"  => "T. Dursun K. - A. Kadir"
+  "Halil İnalcık v.d.-A. Kadir" => "H. İnalcık v.d.-A. Kadir"
+  "John R V Tolkien"            => "J. R V Tolkien"
+  "Ahmet Mithat Efendi"         => "A. M. Efendi"
 }
 
 table Person    | full: Str              | short: Str {
@@ -63,7 +72,10 @@ test "each person keeps their surname, however they're listed" (
         joiner.text + (person.full.words().list()[..1] + person.short.words().list()[1..]).join(" ")
       })
       .join("")
-  expect turkish.lower(shortest(case.apply(full))) == turkish.lower(expected)
+
+  // "K.-A." reads as one person's initials, as "J.-M." does.
+  as_read = expected.replace("Dursun K.-A. Kadir", "D. K.-A. Kadir")
+  expect turkish.lower(shortest(case.apply(full))) == turkish.lower(as_read)
 }
 
 test "an L in a name isn't a numeral" {
