@@ -1,7 +1,7 @@
 # Notes
 
 ## Open questions
-- What should happen when a banned word is in a fault's sentence, as in "Su hasarı: kargo sırasında ıslandı."? The ticket leaves out each sentence that has one, but rules 2 and 10 say that a buyer is always told of faults. For now the copy or set is held back from that outlet, with a reason that names the word, so that the seller can reword it. An outlet that bans one of the program's own words for a fault, such as "eksik", gets nothing whose faults need that word.
+None.
 
 ## Rules that must always hold
 1. No outlet shows my copy in a better grade than I gave it, or my set in a better grade than its worst volume.
