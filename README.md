@@ -132,7 +132,8 @@ Proved, for each outlet's changes (`lead_safely`, in [src/changes.stet](src/chan
 Only tested:
 - reading the files, which includes refusing a price with a third digit after the point or a banned word that isn't one word, tidying their text, and writing the feeds, held-back.csv and the catalog's page;
 - that retyping the accents in a copy's `set` or `edition` changes no listing;
-- reading the sales, so that every line of every file counts, and reading the old feeds, finding an outlet's old feed, writing the changes, and their exact order;
+- that every line of every file of sales counts;
+- reading the sales and the old feeds, finding an outlet's old feed, writing the changes, and their exact order;
 - the summary, the warnings and the refusals, that the `--since` folder is left as it was, and that a run with `--since` never overwrites a feed;
 - a listing's seller, and that a printing is inherited where it should be;
 - the reason that's given for holding something back;

@@ -126,6 +126,8 @@ fn run(options: Options) {
 
   plans = load(options.outlets.path(), source => outlets.read(source))
     .map(outlet => (outlet, feeds.plan(items, outlet)))
+
+  // Every feed keeps the rules, which is what the claims above need of them.
   prove stock_as_read.has_distinct_ids() and items.are_of(stock_as_read, all_sales)
   prove every (outlet, feed) in plans { feed == feeds.plan(items, outlet) }
   prove every (outlet, feed) in plans { feed.is_true_to(stock_as_read, all_sales, outlet) }
