@@ -38,10 +38,11 @@ None.
 - Defects are disclosed, but don't lower the seller's grade.
 - A copy is held back from an outlet that has no grade low enough for it, or no category.
 - An outlet can't have two grades with the same label, or with the same `at_least`.
-- Categories match in any case, by Turkish rules.
+- Categories match an outlet's in any case, by Turkish rules. But a set doesn't inherit a category that its volumes write in different cases.
 - An author, translator or publisher that's too long for its field is abbreviated. If it still doesn't fit, it's left out, or the copy is held back if the field is required.
 - Only given names become initials. A word stays whole if it ends a person's name, as it does before a comma, "ve" or "(haz.)", or if it has punctuation, as "Jean-Paul" does.
 - Each person in a text has their own surname, and the words after it stay whole too. A comma, semicolon, slash, "&" or dash ends a person, even without spaces, and so do "ve", a bracket and the like. A hyphen between initials doesn't, so "Louis J.-M. Daguerre" is one person, and so is "Tarık Dursun K.-A. Kadir".
+- "Metin And" is never abbreviated, since "And" is read as the English word that joins two names.
 - In a name, only a numeral of I, V and X keeps the word before it whole, as in "Henry VIII". An L doesn't, so "Samuel L Jackson" can become "S. L Jackson".
 - Only a text's last word makes it an institution, so the translators "Türk Dil Kurumu, Azra Erhat" can become "T. D. Kurumu, A. Erhat".
 - Punctuation around an institution's last word is ignored, so "Türk Dil Kurumu." stays whole too.
@@ -52,6 +53,7 @@ None.
 - A set's title says "İmzalı" if its author signed any volume, and the description says which if that sentence fits and has no banned word.
 - Foreign words get Turkish case, so an outlet that wants capitals gets "OLİVER TWİST".
 - Title case lowers capitals only in a text that's all capitals, and then spares Roman numerals of I, V, X and L, and words without vowels, apart from honorifics such as "Dr." and "Hz.". It lowers conjunctions and particles such as "ve" and "mi" in any text, unless they come first.
+- Title case slips at punctuation, as in "Aşk Mı, Para mı?", "Türkçe/ingilizce" and "Şiirleri-ı". Only Turkish vowels count, so "DĪVĀN" and Cyrillic words stay in capitals.
 - Text is put in Unicode's composed form, with single spaces. Marks that change its direction are dropped, and so are words that show nothing. A character is a code point.
 - The catalog sorts word by word, with numbers first and by value, even as "20.000" or in Ottoman digits. It ignores case, apostrophes and accents that don't make a Turkish letter, and files Œ as OE and ß as SS. Ties go by author, volume, subtitle and id.
 - A feed has sets first, and then single copies, in the stock's order. It's for programs, so its cells aren't altered to stop a spreadsheet's formulas, as held-back.csv's are.

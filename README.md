@@ -32,6 +32,8 @@ K5 was a volume of the set T1, so pazar has to withdraw T1, and can add its volu
 
 Apply each file in tmp/tue/changes at its outlet, from the top down. Once they're all applied, the next run is `--since tmp/tue`. If you applied none, it's still `--since tmp/mon`, with a new `--out` or with tmp/tue deleted. Either option also works alone. A repeated `--since` or `--out` stops the run.
 
+Two mistakes get no warning. If you forget `--sold`, every sold copy goes back on sale. And if an old feed is missing or shortened, or `--since` is older than your last upload, withdrawals are lost.
+
 **`--sold FILE`** has every sale so far, in UTF-8, with one id on a line. Repeat it for several files, which count as if their lines were in one.
 - Selling a set sells all its copies. What's sold is in no feed, nor in the catalog or held-back.csv.
 - With `--since`, the run stops if a line names a set, and an outlet's old feed lists that set with a copy that's in the stock and unsold. Say that you took K4 out of T1, but T1 sold before you uploaded again. Add K4 to the sales or, if you still have it, record K5 and K6 in place of T1. **Without `--since`, a set's sale goes by today's stock alone,** so K4 would go on sale.
@@ -56,7 +58,7 @@ See [example/stock.json](example/stock.json). It has three lists, and every entr
   - `defects`, each with a `kind` and perhaps a `detail`. The kinds are `missing_pages`, `torn_pages`, `loose_binding`, `water_damage`, `stains`, `foxing`, `underlining`, `writing`, `library_stamp`, `cover_wear`, `missing_jacket` and `other`, which needs its detail.
   - `signatures`, each `by` the `author`, `translator` or `illustrator`, and perhaps inscribed `to` someone.
   - `note`. It's left out where there's no room, so faults belong in `defects`.
-- **`sets`** have a `price`. A set's copies are volumes of one work: they have the same authors and `volume_count`, and their editions have the same title. A set inherits the details that all its copies agree on, and may override any but `volume_count`. If they agree on a `year` and the set's own differs, it doesn't inherit their `printing`. Its grade is its worst copy's.
+- **`sets`** have a `price`. A set's copies are volumes of one work: they have the same authors and `volume_count`, and their editions have the same title. A set inherits the details that all its copies agree on, apart from `pages`, and may override any but `volume_count`. If they agree on a `year` and the set's own differs, it doesn't inherit their `printing`. Its grade is its worst copy's.
 
 If two of a set's copies have different publishers, translators or languages, as inherited, its faults end with `Ciltlerin yayınevi farklı.`, `Ciltlerin çevirmeni farklı.` and `Ciltlerin dili farklı.`, whichever apply. The catalog shows them, and an outlet with no room for them doesn't get the set. The set's own details can't remove them, and they don't change its title or grade. This has limits:
 - Texts are compared exactly, once their spaces and accents are tidied, so "Can" and "Can Yayınları" count as two publishers.

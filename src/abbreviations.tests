@@ -28,6 +28,7 @@ test shortest {
   "Halil İnalcık v.d.-A. Kadir" => "H. İnalcık v.d.-A. Kadir"
   "John R V Tolkien"            => "J. R V Tolkien"
   "Ahmet Mithat Efendi"         => "A. M. Efendi"
+  "Metin And"                   => "Metin And"
 }
 
 table Person    | full: Str              | short: Str {

@@ -12,3 +12,8 @@ test "volumes have in common only what they all state" (volume: Details) {
   expect in_common([volume, volume]) == Details { ..volume, pages: none }
   expect in_common([volume, Details {}]) == Details {}
 }
+
+test "a category that's written in two cases isn't in common" {
+  expect in_common(["Roman", "roman"].map(name => Details { category: Line.read(name) }))
+    == Details {}
+}

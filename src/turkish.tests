@@ -18,6 +18,12 @@ test "title case sees a numeral, an acronym or a suffix that touches punctuation
   expect Case.title.apply("A.B.D.'de bir yıl") == "A.B.D.'de Bir Yıl"
 }
 
+test "title case has the limits that NOTES.md gives" {
+  expect Case.title.apply("Aşk mı, Para mı?") == "Aşk Mı, Para mı?"
+  expect Case.title.apply("TÜRKÇE/İNGİLİZCE ŞİİRLERİ-I") == "Türkçe/ingilizce Şiirleri-ı"
+  expect Case.title.apply("DĪVĀN VE ВОЙНА") == "DĪVĀN ve ВОЙНА"
+}
+
 test "a title that's rightly cased stays so, and comes back from capitals" {
   for start in ["", "Osmanlı ", "'", "Osmanlı ‘", "(", "3.", "XIX.", "Dr."] {
     for stem in ["Işık", "İzmir", "II", "XIV", "I-II", "Cilt-III", "TBMM", "A.B.D.", "1990"] {
