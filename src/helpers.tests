@@ -3,7 +3,7 @@ import unicode
 import ./bans { Banned, Word }
 import ./line { Line }
 import ./offers { Items, Offer }
-import ./outlets { Outlet }
+import ./outlets { Format, Outlet }
 import ./sales { Sales }
 import ./stock { Stock }
 
@@ -30,15 +30,18 @@ pub fn book(id: Str, edition: Str, fields: Str, grade: Str = "good", seller: Str
   "\{\"id\": \"{id}\", \"seller\": \"{seller}\", \"edition\": \"{edition}\", \"grade\": \"{grade}\", {fields}}"
 }
 
+// A copy of the edition "saga" in the set "s".
+pub fn volume(number: Int, fields: Str = "", grade: Str = "good") -> Text {
+  book("v{number}", "saga", "\"set\": \"s\", \"volumes\": [{number}]{fields}", grade)
+}
+
+pub fn stock_json(editions: Str, copies: [Text], sets: Str) -> Text {
+  "\{\"editions\": [{editions}], \"copies\": [{copies.join(", ")}], \"sets\": [{sets}]}"
+}
+
 // A stock with these copies, and a set "s" that has these fields beside its price.
 pub fn stock_of(copies: [Text], set_fields: Str = "", editions: Str = usual_editions) -> Stock {
-  source = `{"editions": [`
-    + editions
-    + `], "copies": [`
-    + copies.join(", ")
-    + `], "sets": [{"id": "s", "price": 900`
-    + set_fields
-    + "}]}"
+  source = stock_json(editions, copies, "\{\"id\": \"s\", \"price\": 900{set_fields}}")
   stock.read(source) catch e { panic("a test's stock is valid: {e}") }
 }
 
@@ -64,15 +67,28 @@ pub fn offer_of(copies: [Text]) -> Offer {
   offer
 }
 
+// An outlet's JSON. Unless a test says otherwise, it takes any book that's good or better.
+pub fn outlet_json(
+  name: Str = "pazar",
+  limits: Str = `"title": 80`,
+  fields: Str = "",
+  format: Format = :csv,
+  grades: Str = `{"label": "İyi", "at_least": "good"}`,
+  categories: Str = `"default_category": "Kitap"`,
+) -> Text {
+  "\{\"name\": \"{name}\", \"format\": \"{format.name}\", \"grades\": [{grades}], {categories}, "
+    + "\"limits\": \{{limits}}{fields}}"
+}
+
 // An outlet with two grades, and a place for literature.
 pub fn outlet_with(limits: Str = `"title": 80`, fields: Str = "") -> Outlet {
-  source = `[{"name": "pazar", "format": "csv", "categories": {"Edebiyat": "10"}, "grades": [`
-    + `{"label": "A", "at_least": "like_new"}, {"label": "B", "at_least": "fair"}], "limits": {`
-    + limits
-    + "}"
-    + fields
-    + "}]"
-  all = outlets.read(source) catch e { panic("a test's outlet is valid: {e}") }
+  source = outlet_json(
+    limits: limits,
+    fields: fields,
+    grades: `{"label": "A", "at_least": "like_new"}, {"label": "B", "at_least": "fair"}`,
+    categories: `"categories": {"Edebiyat": "10"}`,
+  )
+  all = outlets.read("[{source}]") catch e { panic("a test's outlet is valid: {e}") }
   all[0]
 }
 

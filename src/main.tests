@@ -3,7 +3,7 @@ import csv
 import json
 import tasks
 import server/scenarios { CommandResult, check_concurrent, read_file, run_command, write_file }
-import ./helpers { book }
+import ./helpers { book, outlet_json, stock_json }
 
 const example_stock: [u8] = embed "../example/stock.json"
 const example_outlets: [u8] = embed "../example/outlets.json"
@@ -127,18 +127,8 @@ test "a damaged file is used or refused, without a crash" (
   })
 }
 
-fn outlet(name: Str, limits: Str = `"title": 80`, fields: Str = "") -> Text {
-  `{"name": "`
-    + name
-    + `", "format": "csv", "grades": [{"label": "İyi", "at_least": "good"}], `
-    + "\"default_category\": \"Kitap\", \"limits\": \{{limits}}{fields}}"
-}
-
 fn write_inputs(editions: Str, copies: [Text], sets: Str, outlet_list: [Text]) {
-  write_file(
-    "stock",
-    "\{\"editions\": [{editions}], \"copies\": [{copies.join(", ")}], \"sets\": [{sets}]}",
-  )
+  write_file("stock", stock_json(editions, copies, sets))
   write_file("outlets", "[{outlet_list.join(", ")}]")
 }
 
@@ -158,7 +148,7 @@ fn too_many_digits(path: Str) -> CommandResult {
 test "a copy that's priced at 18.500 isn't offered at 18.50" with scenarios {
   with_example(() => {
     edition = `{"id": "memed", "title": "İnce Memed"}`
-    expect run_on(edition, [book("K1", "memed", `"price": 18.500`)], "", [outlet("pazar")])
+    expect run_on(edition, [book("K1", "memed", `"price": 18.500`)], "", [outlet_json("pazar")])
       == too_many_digits("copies[0].price")
     expect read_file("o/feeds/pazar.csv") is none and read_file("o/catalog.html") is none
   })
@@ -171,7 +161,7 @@ test "a set that's priced at 1.250 in quotes isn't offered at 1.25" with scenari
       book("K1", "can", `"set": "T1", "volumes": [1]`),
       book("K2", "can", `"set": "T1", "volumes": [2]`),
     ]
-    expect run_on(edition, copies, `{"id": "T1", "price": "1.250"}`, [outlet("pazar")])
+    expect run_on(edition, copies, `{"id": "T1", "price": "1.250"}`, [outlet_json("pazar")])
       == too_many_digits("sets[0].price")
     expect read_file("o/feeds/pazar.csv") is none and read_file("o/catalog.html") is none
   })
@@ -197,7 +187,7 @@ test "a 1987 copy isn't a first printing because its edition of 1955 was" with s
       book("K4", "memed", `"price": 90, "year": 1987, "printing": 12`),
       book("K5", "yilsiz", `"price": 90, "year": 1952`),
     ]
-    both = [outlet("pazar"), outlet("nadir", fields: `, "required": ["printing"]`)]
+    both = [outlet_json("pazar"), outlet_json("nadir", fields: `, "required": ["printing"]`)]
     expect run_on(editions, copies, "", both) == CommandResult {
       stdout: "pazar: 5 listings; 0 copies and 0 sets held back\n"
         + "nadir: 4 listings; 1 copy and 0 sets held back\n",
@@ -228,8 +218,8 @@ test "a set of two publishers' volumes says so, or isn't listed" with scenarios 
     ]
     set = `{"id": "T1", "price": 500, "publisher": "Can Yayınları"}`
     both = [
-      outlet("tam", `"title": 80, "description": 70`),
-      outlet("dar", `"title": 80, "description": 69`),
+      outlet_json("tam", `"title": 80, "description": 70`),
+      outlet_json("dar", `"title": 80, "description": 69`),
     ]
     expect run_on(editions, copies, set, both) == CommandResult {
       stdout: "tam: 1 listing; 0 copies and 0 sets held back\n"
@@ -258,8 +248,8 @@ test "two languages make a mixed set, but two years or one translator don't" wit
     ]
     sets = `{"id": "T1", "price": 500}, {"id": "T2", "price": 500}`
     both = [
-      outlet("tam", `"title": 80, "description": 22`),
-      outlet("dar", `"title": 80, "description": 21`),
+      outlet_json("tam", `"title": 80, "description": 22`),
+      outlet_json("dar", `"title": 80, "description": 21`),
     ]
     expect run_on(edition, copies, sets, both) == CommandResult {
       stdout: "tam: 2 listings; 0 copies and 0 sets held back\n"
@@ -273,7 +263,7 @@ test "two languages make a mixed set, but two years or one translator don't" wit
 test "a book about skin care isn't called C. Bakımı" with scenarios {
   with_example(() => {
     edition = `{"id": "e", "title": "Cilt Bakımı ve Takım Çalışması", "authors": ["Ayşe Yılmaz"]}`
-    both = [outlet("pazar", `"title": 42`), outlet("dar", `"title": 5`)]
+    both = [outlet_json("pazar", `"title": 42`), outlet_json("dar", `"title": 5`)]
     expect run_on(edition, [book("K1", "e", `"price": 90`)], "", both) == CommandResult {
       stdout: "pazar: 1 listing; 0 copies and 0 sets held back\n"
         + "dar: 0 listings; 1 copy and 0 sets held back\n",
@@ -291,8 +281,8 @@ test "Türk Dil Kurumu isn't given initials, as a person is" with scenarios {
       `
     copies = [book("K1", "e", `"price": 90`), book("K2", "f", `"price": 90`)]
     both = [
-      outlet("pazar", `"title": 30`),
-      outlet("dar", `"title": 80, "author": 14`, `, "required": ["author"]`),
+      outlet_json("pazar", `"title": 30`),
+      outlet_json("dar", `"title": 80, "author": 14`, `, "required": ["author"]`),
     ]
     expect run_on(editions, copies, "", both) == CommandResult {
       stdout: "pazar: 2 listings; 0 copies and 0 sets held back\n"
@@ -312,8 +302,8 @@ test "title case doesn't garble TÜRKÇE-İNGİLİZCE or XLII" with scenarios {
       `
     copies = [1, 2, 3, 4].map(number => book("K{number}", "e{number}", `"price": 90`))
     both = [
-      outlet("pazar", fields: `, "title_case": "title"`),
-      outlet("dar", `"unit": "bytes", "title": 18`, `, "title_case": "title"`),
+      outlet_json("pazar", fields: `, "title_case": "title"`),
+      outlet_json("dar", `"unit": "bytes", "title": 18`, `, "title_case": "title"`),
     ]
     expect run_on(editions, copies, "", both) == CommandResult {
       stdout: "pazar: 4 listings; 0 copies and 0 sets held back\n"
@@ -344,9 +334,9 @@ fn write_shop(k2_price: Int = 120, more_copies: [Text] = [], more_sets: Str = ""
     shop_book("K5", "memed", `"set": "T1", "volumes": [2], "price": 250`),
     shop_book("K6", "memed", `"set": "T1", "volumes": [3]`),
   ]
-  vitrin = outlet("vitrin", fields: `, "takes_sets": false`).replace("csv", "json")
+  vitrin = outlet_json("vitrin", fields: `, "takes_sets": false`, format: :json)
   write_inputs(shop_editions, copies + more_copies, `{"id": "T1", "price": 750}` + more_sets, [
-    outlet("pazar"),
+    outlet_json("pazar"),
     vitrin,
   ])
 }
@@ -588,7 +578,7 @@ const two_volumes =
   `{"id": "memed", "title": "İnce Memed", "authors": ["Yaşar Kemal"], "volume_count": 2}`
 
 fn pazar_banning(words: List<Text>, limits: Str = `"title": 80`) -> Text {
-  outlet("pazar", limits, ", \"banned_words\": {json.encode(words)}")
+  outlet_json("pazar", limits, ", \"banned_words\": {json.encode(words)}")
 }
 
 // Copies of Semaver with these notes, from K1 on.
@@ -602,7 +592,7 @@ test "a note with a banned word is left out at just that outlet" with scenarios 
   with_example(() => {
     copies =
       noted(["Temiz kopya. WhatsApp'tan yazın", "Kargosu bizden", "KARGO/posta bedava", none])
-    vitrin = outlet("vitrin").replace("csv", "json")
+    vitrin = outlet_json("vitrin", format: :json)
     write_inputs(semaver, copies, "", [pazar_banning([]), vitrin])
     counts = "4 listings; 0 copies and 0 sets held back"
     expect run_command("stock outlets --out mon")
@@ -666,7 +656,7 @@ test "a set loses just the note that has a banned word" with scenarios {
 test "a description may end up empty, while the other fields keep the word" with scenarios {
   with_example(() => {
     edition = `{"id": "hava", "title": "Hava Kargo Taşımacılığı", "publisher": "Kargo Yayınları"}`
-    pazar = outlet("pazar", fields: `, "banned_words": ["kargo"], "required": ["publisher"]`)
+    pazar = outlet_json("pazar", fields: `, "banned_words": ["kargo"], "required": ["publisher"]`)
     expect run_on(edition, [shop_book("K1", "hava", `"price": 90`)], "", [pazar]).exit_code == 0
     expect saved("o/feeds/pazar.csv").lines()[1..] == [
       "K1,Ada Sahaf,Hava Kargo Taşımacılığı - Kargo Yayınları,,,Kargo Yayınları,,,,,,,Kitap,İyi,90.00,,K1",
@@ -699,7 +689,7 @@ test "what has a banned word in its faults is held back from just that outlet" w
         `"price": 90, "defects": [{"kind": "stains", "detail": "kargo etiketi"}]`,
       ),
     ]
-    both = [pazar_banning(["kargo", "yayınevi"]), outlet("vitrin")]
+    both = [pazar_banning(["kargo", "yayınevi"]), outlet_json("vitrin")]
     expect run_on("{two_volumes}, {semaver}", copies, `{"id": "T1", "price": 150}`, both).exit_code
       == 0
     expect held_back("o") == [
@@ -711,7 +701,7 @@ test "what has a banned word in its faults is held back from just that outlet" w
 }
 
 // Three copies of Semaver, and a set of three in which only K4 has a price of its own.
-fn write_stall(outlet_list: [Text] = [outlet("pazar")]) {
+fn write_stall(outlet_list: [Text] = [outlet_json("pazar")]) {
   copies: List<Text> = [
     shop_book("K1", "semaver", `"price": 90`),
     shop_book("K2", "semaver", `"price": 80`),
@@ -733,7 +723,7 @@ fn with_stall(scene: fn()) {
 
 test "every file of sales counts" with scenarios {
   with_example(() => {
-    write_stall([outlet("pazar"), outlet("vitrin").replace("csv", "json")])
+    write_stall([outlet_json("pazar"), outlet_json("vitrin", format: :json)])
     write_file("a.txt", "K1")
     write_file("b.txt", "K3\n")
     write_file("c.txt", "K3\n")
@@ -937,8 +927,8 @@ fn write_volumes(places: [Whereabouts], accent: Accent, format: Format) {
 
   sets = [1, 2].map(number => "\{\"id\": \"{accent.letter}{number}\", \"price\": 750}")
   write_inputs(shop_editions, copies, sets.join(", "), [
-    outlet("vitrin", fields: `, "takes_sets": false`),
-    outlet("pazar").replace("csv", format.name),
+    outlet_json("vitrin", fields: `, "takes_sets": false`),
+    outlet_json("pazar", format: format),
   ])
 }
 
@@ -993,7 +983,7 @@ test "a copy is in its set and its edition however their accents were typed, but
       shop_book("K3", `c\u0327alıkus\u0327u`, `"price": 60`),
       shop_book("K4", "Çalıkuşu", `"price": 60`),
     ]
-    expect run_on(editions, copies, `{"id": "Ş1", "price": 900}`, [outlet("pazar")])
+    expect run_on(editions, copies, `{"id": "Ş1", "price": 900}`, [outlet_json("pazar")])
       == CommandResult { stdout: "pazar: 2 listings; 1 copy and 0 sets held back\n" }
     expect saved("o/feeds/pazar.csv").lines()[1..] == [
       "Ş1,Ada Sahaf,Sefiller 2 Cilt Takım,,,,,,,,,,Kitap,İyi,900.00,Sefiller.,K1 K2",
@@ -1019,7 +1009,7 @@ fn write_set(entries: Naming, names: [Naming]) {
     "\{\"id\": \"{entries.edition.letter}iirler\", \"title\": \"Şiirler\", \"volume_count\": {names.size}}",
     copies,
     "\{\"id\": \"{entries.set.letter}1\", \"price\": 750}",
-    [outlet("pazar"), outlet("vitrin", fields: `, "takes_sets": false`).replace("csv", "json")],
+    [outlet_json("pazar"), outlet_json("vitrin", fields: `, "takes_sets": false`, format: :json)],
   )
 }
 
@@ -1057,8 +1047,8 @@ test "a surname stays whole before v.d., haz., fils or an initial" with scenario
     })
 
     both = [
-      outlet("pazar", `"title": 80, "author": 15, "translator": 13`),
-      outlet("dar", `"title": 24`, `, "title_case": "upper"`),
+      outlet_json("pazar", `"title": 80, "author": 15, "translator": 13`),
+      outlet_json("dar", `"title": 24`, `, "title_case": "upper"`),
     ]
     counts = "7 listings; 0 copies and 0 sets held back"
     expect run_on(`{"id": "e", "title": "Yazılar"}`, copies, "", both)

@@ -1,11 +1,7 @@
-import ./helpers { book, items_after, items_of, line, offer_of }
+import ./helpers { book, items_after, items_of, line, offer_of, volume }
 
 fn copy_outcome(edition: Str, fields: Str) -> Outcome {
   items_of([book("k", edition, fields)]).copies[0].outcome
-}
-
-fn volume(number: Int, fields: Str = "", grade: Str = "good") -> Text {
-  book("v{number}", "saga", "\"set\": \"s\", \"volumes\": [{number}]{fields}", grade)
 }
 
 test "a copy of a one-volume work is complete" {

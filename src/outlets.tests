@@ -1,14 +1,12 @@
-import ./helpers { banning, line }
-
-fn outlet_json(fields: Str = "", name: Str = "pazar", grades: Str = "") -> Text {
-  "\{\"name\": \"{name}\", \"format\": \"csv\", \"limits\": \{\"title\": 60}, \"grades\": [{grades}]{fields}}"
-}
+import ./helpers { banning, line, outlet_json }
 
 fn read_one(source: Str) -> Outlet { read("[{source}]")[0] }
 
 test "a category is found in any case, or else by its parent" {
   outlet = read_one(
-    outlet_json(`, "categories": {"EDEBİYAT": "10", "Edebiyat / Şiir": "12", "Isı": "70"}`)
+    outlet_json(
+      categories: `"categories": {"EDEBİYAT": "10", "Edebiyat / Şiir": "12", "Isı": "70"}`
+    )
   )
   expect outlet.category_for(line("edebiyat/ŞİİR/Divan")) == line("12")
   expect outlet.category_for(line("Edebiyat/Roman")) == line("10")
@@ -18,9 +16,14 @@ test "a category is found in any case, or else by its parent" {
 }
 
 test "the default category takes the rest" {
-  outlet = read_one(outlet_json(`, "default_category": "Diğer"`))
+  outlet = read_one(outlet_json(categories: `"default_category": "Diğer"`))
   expect outlet.category_for(line("Tarih/Osmanlı")) == line("Diğer")
   expect outlet.category_for(none) == line("Diğer")
+}
+
+test "an outlet may have no grades and no categories" {
+  outlet = read_one(`{"name": "pazar", "format": "csv", "limits": {"title": 60}, "grades": []}`)
+  expect outlet.category_for(line("Edebiyat")) is none
 }
 
 test "a name has to be safe for a file, and the outlet's own" {
@@ -35,13 +38,13 @@ test "rules that could be read two ways are refused" {
     outlet_json(grades: `{"label": "A", "at_least": "good"}, ` + other)
   ) fails Invalid.ambiguous_grades("pazar")
   expect read_one(
-    outlet_json(`, "categories": {"Şiir": "1", "ŞİİR": "2"}`)
+    outlet_json(categories: `"categories": {"Şiir": "1", "ŞİİR": "2"}`)
   ) fails Invalid.repeated_category("pazar", "ŞİİR")
-  expect read_one(outlet_json(`, "require": ["isbn"]`)) fails json.Error { .. }
+  expect read_one(outlet_json(fields: `, "require": ["isbn"]`)) fails json.Error { .. }
 }
 
 test "banned words may be left out, empty or repeated" {
-  expect read_one(outlet_json(each("", `, "banned_words": []`))).banned_words == banning([])
-  expect read_one(outlet_json(`, "banned_words": ["kargo", "Kargo", "kargo"]`)).banned_words
+  expect read_one(outlet_json(fields: each("", `, "banned_words": []`))).banned_words == banning([])
+  expect read_one(outlet_json(fields: `, "banned_words": ["kargo", "Kargo", "kargo"]`)).banned_words
     == banning(["kargo"])
 }

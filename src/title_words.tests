@@ -1,11 +1,7 @@
-import ./helpers { book, offer_of }
+import ./helpers { book, offer_of, volume }
 
 fn title(copies: [Text], max: Int = 200, case: Case = :as_written) -> Text? {
   fit(offer_of(copies), case, Limit { max, unit: :characters })
-}
-
-fn volume(number: Int, fields: Str = "") -> Text {
-  book("v{number}", "saga", "\"set\": \"s\", \"volumes\": [{number}]{fields}")
 }
 
 test "a signed first printing" {
