@@ -14,83 +14,82 @@ const example_summary = """
 
   """
 
-fn with_example(scene: fn()) {
-  scenarios.run(
-    main,
-    autostart: false,
-    files: [("empty", `{"editions": [], "copies": []}`)],
-    () => {
-      write_file("stock", example_stock)
-      write_file("outlets", example_outlets)
-      scene()
-    },
-  )
+fn on_machine(scene: fn()) { scenarios.run(main, autostart: false, () => scene()) }
+
+fn write_example() {
+  write_file("stock", example_stock)
+  write_file("outlets", example_outlets)
 }
+
+const empty_stock = `{"editions": [], "copies": []}`
 
 fn saved(path: Str) -> Text { read_file(path) else panic("{path} was written") }
 
 test "the example" with scenarios {
-  with_example(() => {
+  on_machine(() => {
+    write_example()
     expect run_command("stock outlets --out o") == CommandResult { stdout: example_summary }
-    expect csv.rows(saved("o/feeds/pazar.csv"), ',')[1..]
-        .map(row => "{row[0]} | {row[2]} | {row[13]}")
-      == [
-        "T1 | İNCE MEMED 3/4 CİLT - YAŞAR KEMAL - 2004 (EKSİK CİLT) | İyi",
-        "K1 | SAATLERİ AYARLAMA ENSTİTÜSÜ - AHMET HAMDİ TANPINAR - İMZALI | İyi",
-        "K2 | ÇALIKUŞU - REŞAT NURİ GÜNTEKİN - İNKILÂP KİT. (EKSİK SAYFA) | Yıpranmış",
-        "K3 | IŞIK DOĞUDAN GELİR - CEMİL MERİÇ - PINAR YAYINLARI - 1984 | Sıfır Gibi",
-      ]
+    expect cells("o/feeds/pazar.csv", ["id", "title", "grade"]).map(row => row.join(" | ")) == [
+      "T1 | İNCE MEMED 3/4 CİLT - YAŞAR KEMAL - 2004 (EKSİK CİLT) | İyi",
+      "K1 | SAATLERİ AYARLAMA ENSTİTÜSÜ - AHMET HAMDİ TANPINAR - İMZALI | İyi",
+      "K2 | ÇALIKUŞU - REŞAT NURİ GÜNTEKİN - İNKILÂP KİT. (EKSİK SAYFA) | Yıpranmış",
+      "K3 | IŞIK DOĞUDAN GELİR - CEMİL MERİÇ - PINAR YAYINLARI - 1984 | Sıfır Gibi",
+    ]
     expect saved("o/feeds/vitrin.json")
       .contains(`"title": "İnce Memed 1. Cilt - Yaşar Kemal (EKSİK CİLT)"`)
-    expect csv.rows(saved("o/held-back.csv"), ';')[1..].map(row => "{row[0]} {row[2]}: {row[5]}")
-      == [
-        "vitrin T1: the outlet doesn't take sets",
-        "vitrin K2: the outlet has no grade as low as fair",
-        "vitrin K3: the outlet has no category for Düşünce",
-        "vitrin K5: its set T1 isn't listed, and it has no price of its own",
-        "vitrin K6: its set T1 isn't listed, and it has no price of its own",
-      ]
+    expect held_back("o") == [
+      "vitrin T1: the outlet doesn't take sets",
+      "vitrin K2: the outlet has no grade as low as fair",
+      "vitrin K3: the outlet has no category for Düşünce",
+      "vitrin K5: its set T1 isn't listed, and it has no price of its own",
+      "vitrin K6: its set T1 isn't listed, and it has no price of its own",
+    ]
   })
 }
 
 test "an empty stock empties the feeds" with scenarios {
-  with_example(() => {
+  on_machine(() => {
+    write_example()
     expect run_command("stock outlets -o o").exit_code == 0
+    write_file("empty", empty_stock)
     expect run_command("empty outlets -o o").exit_code == 0
     expect saved("o/feeds/pazar.csv").lines().size == 1 and saved("o/feeds/vitrin.json") == "[]\n"
   })
 }
 
 test "bad input exits with 2, and nothing is written" with scenarios {
-  with_example(() => {
-    expect run_command("x outlets -o o")
-      == CommandResult { exit_code: 2, stderr: "sahaf: \"x\": no such file or folder\n" }
+  on_machine(() => {
+    write_example()
+    expect run_command("x outlets -o o") == refusal(`"x": no such file or folder`)
     write_file("none", "[]")
-    expect run_command("stock none -o o")
-      == CommandResult { exit_code: 2, stderr: "sahaf: none: there are no outlets\n" }
+    expect run_command("stock none -o o") == refusal("none: there are no outlets")
     expect run_command("outlets stock -o o").exit_code == 2
     expect run_command("stock outlets").exit_code == 2
-    expect read_file("o/held-back.csv") is none
+    expect outputs_in("o").is_empty()
   })
 }
 
 test "an input isn't overwritten" with scenarios {
-  with_example(() => {
+  on_machine(() => {
+    write_example()
     expect run_command("stock outlets -o o").exit_code == 0
     write_file("o/feeds/vitrin.json", example_outlets)
-    expect run_command("stock o/feeds/vitrin.json -o o") == CommandResult {
-      exit_code: 2,
-      stderr: "sahaf: o/feeds/vitrin.json would be overwritten, so choose another --out\n",
-    }
+    expect run_command("stock o/feeds/vitrin.json -o o")
+      == refusal("o/feeds/vitrin.json would be overwritten, so choose another --out")
   })
 }
 
 test "a folder that can't be written exits with 3" with scenarios {
-  with_example(() => { expect run_command("stock outlets -o empty").exit_code == 3 })
+  on_machine(() => {
+    write_example()
+    write_file("file", "")
+    expect run_command("stock outlets -o file").exit_code == 3
+  })
 }
 
 test "a feed that no outlet has any more is pointed out" with scenarios {
-  with_example(() => {
+  on_machine(() => {
+    write_example()
     expect run_command("stock outlets -o o").exit_code == 0
     write_file("o/feeds/eski.csv", "")
     expect run_command("stock outlets -o o") == CommandResult {
@@ -101,7 +100,11 @@ test "a feed that no outlet has any more is pointed out" with scenarios {
 }
 
 test "two runs at once act as if one ran after the other" with scenarios {
-  with_example(() => check_concurrent("stock outlets -o o", "empty outlets -o o"))
+  on_machine(() => {
+    write_example()
+    write_file("empty", empty_stock)
+    check_concurrent("stock outlets -o o", "empty outlets -o o")
+  })
 }
 
 fn damaged(source: [u8], position: u16, new_byte: u8?) -> List<u8> {
@@ -116,7 +119,8 @@ test "a damaged file is used or refused, without a crash" (
   new_byte: u8?,
   is_in_stock: Bool,
 ) with scenarios {
-  with_example(() => {
+  on_machine(() => {
+    write_example()
     if is_in_stock {
       write_file("stock", damaged(example_stock, position, new_byte))
     } else {
@@ -138,54 +142,53 @@ fn run_on(editions: Str, copies: [Text], sets: Str, outlet_list: [Text]) -> Comm
   run_command("stock outlets --out o")
 }
 
-fn too_many_digits(path: Str) -> CommandResult {
-  CommandResult {
-    exit_code: 2,
-    stderr: "sahaf: stock: \"{path}\": must have at most 2 digits after the point\n",
-  }
-}
-
 test "a copy that's priced at 18.500 isn't offered at 18.50" with scenarios {
-  with_example(() => {
+  on_machine(() => {
     edition = `{"id": "memed", "title": "İnce Memed"}`
-    expect run_on(edition, [book("K1", "memed", `"price": 18.500`)], "", [outlet_json("pazar")])
-      == too_many_digits("copies[0].price")
-    expect read_file("o/feeds/pazar.csv") is none and read_file("o/catalog.html") is none
+    expect run_on(edition, [shop_book("K1", "memed", `"price": 18.500`)], "", [
+      outlet_json("pazar"),
+    ]) == refusal(`stock: "copies[0].price": must have at most 2 digits after the point`)
+    expect outputs_in("o").is_empty()
   })
 }
 
 test "a set that's priced at 1.250 in quotes isn't offered at 1.25" with scenarios {
-  with_example(() => {
+  on_machine(() => {
     edition = `{"id": "can", "title": "Savaş ve Barış", "volume_count": 2}`
     copies = [
-      book("K1", "can", `"set": "T1", "volumes": [1]`),
-      book("K2", "can", `"set": "T1", "volumes": [2]`),
+      shop_book("K1", "can", `"set": "T1", "volumes": [1]`),
+      shop_book("K2", "can", `"set": "T1", "volumes": [2]`),
     ]
     expect run_on(edition, copies, `{"id": "T1", "price": "1.250"}`, [outlet_json("pazar")])
-      == too_many_digits("sets[0].price")
-    expect read_file("o/feeds/pazar.csv") is none and read_file("o/catalog.html") is none
+      == refusal(`stock: "sets[0].price": must have at most 2 digits after the point`)
+    expect outputs_in("o").is_empty()
   })
 }
 
-// One column of an outlet's CSV feed.
+// The cells under these headings, for each row of a CSV file.
+fn cells(path: Str, headings: [Str], separator: u8 = ',') -> List<List<Text>> {
+  rows = csv.rows(saved(path), separator) catch e { panic("{path} is CSV: {e}") }
+  places = headings.map(heading => rows[0].find(heading) else panic("{path} has {heading}"))
+  rows[1..].map(row => places.map(at => row[at]))
+}
+
+// One column of an outlet's CSV feed in the folder o.
 fn column(outlet_name: Str, heading: Str) -> List<Text> {
-  rows = csv.rows(saved("o/feeds/{outlet_name}.csv"), ',') catch e { panic("a feed is CSV: {e}") }
-  at = rows[0].find(heading) else panic("a feed has the column {heading}")
-  rows[1..].map(row => row[at])
+  cells("o/feeds/{outlet_name}.csv", [heading]).map(row => row[0])
 }
 
 test "a 1987 copy isn't a first printing because its edition of 1955 was" with scenarios {
-  with_example(() => {
+  on_machine(() => {
     editions = `
       {"id": "memed", "title": "İnce Memed", "authors": ["Yaşar Kemal"], "year": 1955, "printing": 1},
       {"id": "yilsiz", "title": "Semaver", "printing": 2}
       `
     copies = [
-      book("K1", "memed", `"price": 90, "year": 1987`),
-      book("K2", "memed", `"price": 18500`),
-      book("K3", "memed", `"price": 18.5, "year": 1955`),
-      book("K4", "memed", `"price": 90, "year": 1987, "printing": 12`),
-      book("K5", "yilsiz", `"price": 90, "year": 1952`),
+      shop_book("K1", "memed", `"price": 90, "year": 1987`),
+      shop_book("K2", "memed", `"price": 18500`),
+      shop_book("K3", "memed", `"price": 18.5, "year": 1955`),
+      shop_book("K4", "memed", `"price": 90, "year": 1987, "printing": 12`),
+      shop_book("K5", "yilsiz", `"price": 90, "year": 1952`),
     ]
     both = [outlet_json("pazar"), outlet_json("nadir", fields: `, "required": ["printing"]`)]
     expect run_on(editions, copies, "", both) == CommandResult {
@@ -205,7 +208,7 @@ test "a 1987 copy isn't a first printing because its edition of 1955 was" with s
 }
 
 test "a set of two publishers' volumes says so, or isn't listed" with scenarios {
-  with_example(() => {
+  on_machine(() => {
     editions = `
       {"id": "can", "title": "Savaş ve Barış", "authors": ["Lev Tolstoy"], "volume_count": 2,
        "publisher": "Can Yayınları", "translator": "Leyla Soykut", "language": "Türkçe"},
@@ -213,8 +216,8 @@ test "a set of two publishers' volumes says so, or isn't listed" with scenarios 
        "publisher": "İş Bankası", "translator": "Tansu Akgün", "language": "Türkçe"}
       `
     copies = [
-      book("K1", "can", `"set": "T1", "volumes": [1], "price": 200`),
-      book("K2", "is", `"set": "T1", "volumes": [2], "defects": [{"kind": "stains"}]`),
+      shop_book("K1", "can", `"set": "T1", "volumes": [1], "price": 200`),
+      shop_book("K2", "is", `"set": "T1", "volumes": [2], "defects": [{"kind": "stains"}]`),
     ]
     set = `{"id": "T1", "price": 500, "publisher": "Can Yayınları"}`
     both = [
@@ -235,16 +238,16 @@ test "a set of two publishers' volumes says so, or isn't listed" with scenarios 
 }
 
 test "two languages make a mixed set, but two years or one translator don't" with scenarios {
-  with_example(() => {
+  on_machine(() => {
     edition = `
       {"id": "can", "title": "Savaş ve Barış", "authors": ["Lev Tolstoy"], "volume_count": 2,
        "publisher": "Can Yayınları", "year": 1990}
       `
     copies = [
-      book("K1", "can", `"set": "T1", "volumes": [1], "translator": "Leyla Soykut"`),
-      book("K2", "can", `"set": "T1", "volumes": [2], "year": 1994`),
-      book("K3", "can", `"set": "T2", "volumes": [1], "language": "Türkçe"`),
-      book("K4", "can", `"set": "T2", "volumes": [2], "language": "Rusça"`),
+      shop_book("K1", "can", `"set": "T1", "volumes": [1], "translator": "Leyla Soykut"`),
+      shop_book("K2", "can", `"set": "T1", "volumes": [2], "year": 1994`),
+      shop_book("K3", "can", `"set": "T2", "volumes": [1], "language": "Türkçe"`),
+      shop_book("K4", "can", `"set": "T2", "volumes": [2], "language": "Rusça"`),
     ]
     sets = `{"id": "T1", "price": 500}, {"id": "T2", "price": 500}`
     both = [
@@ -261,10 +264,10 @@ test "two languages make a mixed set, but two years or one translator don't" wit
 }
 
 test "a book about skin care isn't called C. Bakımı" with scenarios {
-  with_example(() => {
+  on_machine(() => {
     edition = `{"id": "e", "title": "Cilt Bakımı ve Takım Çalışması", "authors": ["Ayşe Yılmaz"]}`
     both = [outlet_json("pazar", `"title": 42`), outlet_json("dar", `"title": 5`)]
-    expect run_on(edition, [book("K1", "e", `"price": 90`)], "", both) == CommandResult {
+    expect run_on(edition, [shop_book("K1", "e", `"price": 90`)], "", both) == CommandResult {
       stdout: "pazar: 1 listing; 0 copies and 0 sets held back\n"
         + "dar: 0 listings; 1 copy and 0 sets held back\n",
     }
@@ -274,12 +277,12 @@ test "a book about skin care isn't called C. Bakımı" with scenarios {
 }
 
 test "Türk Dil Kurumu isn't given initials, as a person is" with scenarios {
-  with_example(() => {
+  on_machine(() => {
     editions = `
       {"id": "e", "title": "Yazım Kılavuzu", "authors": ["Türk Dil Kurumu"]},
       {"id": "f", "title": "Huzur", "authors": ["Ahmet Hamdi Tanpınar"]}
       `
-    copies = [book("K1", "e", `"price": 90`), book("K2", "f", `"price": 90`)]
+    copies = [shop_book("K1", "e", `"price": 90`), shop_book("K2", "f", `"price": 90`)]
     both = [
       outlet_json("pazar", `"title": 30`),
       outlet_json("dar", `"title": 80, "author": 14`, `, "required": ["author"]`),
@@ -295,12 +298,12 @@ test "Türk Dil Kurumu isn't given initials, as a person is" with scenarios {
 }
 
 test "title case doesn't garble TÜRKÇE-İNGİLİZCE or XLII" with scenarios {
-  with_example(() => {
+  on_machine(() => {
     editions = `
       {"id": "e1", "title": "TÜRKÇE-İNGİLİZCE"}, {"id": "e2", "title": "KİTAB-ÜL HİYEL"},
       {"id": "e3", "title": "TARİH-İ CEVDET"}, {"id": "e4", "title": "BELLETEN XLII"}
       `
-    copies = [1, 2, 3, 4].map(number => book("K{number}", "e{number}", `"price": 90`))
+    copies = [1, 2, 3, 4].map(number => shop_book("K{number}", "e{number}", `"price": 90`))
     both = [
       outlet_json("pazar", fields: `, "title_case": "title"`),
       outlet_json("dar", `"unit": "bytes", "title": 18`, `, "title_case": "title"`),
@@ -315,37 +318,44 @@ test "title case doesn't garble TÜRKÇE-İNGİLİZCE or XLII" with scenarios {
   })
 }
 
-const shop_editions = `
-  {"id": "semaver", "title": "Semaver"},
-  {"id": "memed", "title": "İnce Memed", "authors": ["Yaşar Kemal"], "volume_count": 3},
-  {"id": "nutuk", "title": "Nutuk"}
-  `
+fn semaver(fields: Str = "") -> Text { "\{\"id\": \"semaver\", \"title\": \"Semaver\"{fields}}" }
+
+fn memed(volume_count: Int) -> Text {
+  `{"id": "memed", "title": "İnce Memed", "authors": ["Yaşar Kemal"], "volume_count": `
+    + "{volume_count}}"
+}
 
 fn shop_book(id: Str, edition: Str, fields: Str) -> Text {
   book(id, edition, fields, seller: "Ada Sahaf")
 }
 
-// Two single copies and a set of three. pazar takes CSV, and vitrin takes JSON and no sets.
-fn write_shop(k2_price: Int = 120, more_copies: [Text] = [], more_sets: Str = "") {
+fn shop_outlets() -> List<Text> {
+  [outlet_json("pazar"), outlet_json("vitrin", fields: `, "takes_sets": false`, format: :json)]
+}
+
+// Two single copies, and a set of three in which K6 has no price of its own.
+fn write_shop(
+  k2_price: Int = 120,
+  is_k4_in_set: Bool = true,
+  more_copies: [Text] = [],
+  more_sets: Str = "",
+  outlet_list: [Text] = shop_outlets(),
+) {
+  k4_set = if is_k4_in_set { `"set": "T1", ` } else { "" }
   copies: List<Text> = [
     shop_book("K1", "semaver", `"price": 90`),
     shop_book("K2", "semaver", "\"price\": {k2_price}"),
-    shop_book("K4", "memed", `"set": "T1", "volumes": [1], "price": 280`),
+    shop_book("K4", "memed", k4_set + `"volumes": [1], "price": 280`),
     shop_book("K5", "memed", `"set": "T1", "volumes": [2], "price": 250`),
     shop_book("K6", "memed", `"set": "T1", "volumes": [3]`),
   ]
-  vitrin = outlet_json("vitrin", fields: `, "takes_sets": false`, format: :json)
-  write_inputs(shop_editions, copies + more_copies, `{"id": "T1", "price": 750}` + more_sets, [
-    outlet_json("pazar"),
-    vitrin,
-  ])
-}
-
-fn with_shop(scene: fn()) {
-  with_example(() => {
-    write_shop()
-    scene()
-  })
+  editions = "{semaver()}, {memed(3)}, " + `{"id": "nutuk", "title": "Nutuk"}`
+  write_inputs(
+    editions,
+    copies + more_copies,
+    `{"id": "T1", "price": 750}` + more_sets,
+    outlet_list,
+  )
 }
 
 fn run_after(sale_lines: Str, options: Str = "--out o") -> CommandResult {
@@ -354,8 +364,8 @@ fn run_after(sale_lines: Str, options: Str = "--out o") -> CommandResult {
 }
 
 fn held_back(folder: Str) -> List<Text> {
-  rows = csv.rows(saved("{folder}/held-back.csv"), ';') catch e { panic("it's CSV: {e}") }
-  rows[1..].map(row => "{row[0]} {row[2]}: {row[5]}")
+  cells("{folder}/held-back.csv", ["outlet", "id", "reason"], ';')
+    .map(row => "{row[0]} {row[1]}: {row[2]}")
 }
 
 fn catalog_ids(folder: Str) -> List<Text> {
@@ -364,7 +374,8 @@ fn catalog_ids(folder: Str) -> List<Text> {
 }
 
 test "a sold copy is neither listed nor held back" with scenarios {
-  with_shop(() => {
+  on_machine(() => {
+    write_shop()
     expect run_after("\u{feff}K1 \r\n\r\n") == CommandResult {
       stdout: "pazar: 2 listings; 0 copies and 0 sets held back\n"
         + "vitrin: 3 listings; 1 copy and 1 set held back\n1 copy sold\n",
@@ -376,7 +387,8 @@ test "a sold copy is neither listed nor held back" with scenarios {
 }
 
 test "a copy that's sold alone and in its set is pointed out once" with scenarios {
-  with_shop(() => {
+  on_machine(() => {
+    write_shop()
     expect run_after(each("T1\nK4\n", "K4\nT1\nK4\n")) == CommandResult {
       stdout: "pazar: 2 listings; 0 copies and 0 sets held back\n"
         + "vitrin: 2 listings; 0 copies and 0 sets held back\n3 copies sold\n",
@@ -386,7 +398,7 @@ test "a copy that's sold alone and in its set is pointed out once" with scenario
 }
 
 test "what's left of a set doesn't pass for the whole work" with scenarios {
-  with_example(() => {
+  on_machine(() => {
     write_shop(
       more_copies: [
         shop_book("K7", "nutuk", `"set": "T2", "volumes": [2], "volume_count": 2, "price": 150`),
@@ -414,38 +426,45 @@ fn refusal(message: Str) -> CommandResult {
 }
 
 test "sales that can't be read are refused, and nothing is written" with scenarios {
-  with_shop(() => {
+  on_machine(() => {
+    write_shop()
     expect run_command("stock outlets -o o --sold x") == refusal(`"x": no such file or folder`)
     expect run_after("K1\nsemaver\n") == refusal("sold: line 2: no copy or set has the id semaver")
-    expect read_file("o/feeds/pazar.csv") is none
+    expect outputs_in("o").is_empty()
   })
 }
 
 test "the file of sales isn't overwritten" with scenarios {
-  with_shop(() => {
+  on_machine(() => {
+    write_shop()
     write_file("o/held-back.csv", "K1")
     expect run_command("stock outlets -o o --sold o/held-back.csv")
       == refusal("o/held-back.csv would be overwritten, so choose another --out")
   })
 }
 
-// The action, id, price and copies of each of pazar's changes.
 fn pazar_changes(folder: Str) -> List<Text> {
-  rows = csv.rows(saved("{folder}/changes/pazar.csv"), ',') catch e { panic("it's CSV: {e}") }
-  rows[1..].map(row => "{row[0]} {row[1]} {row[15]} {row[17]}")
+  cells("{folder}/changes/pazar.csv", ["action", "id", "price", "copies"]).map(row => row.join(" "))
 }
 
-fn usual_files(folder: Str) -> List<Text> {
-  ["feeds/pazar.csv", "feeds/vitrin.json", "catalog.html", "held-back.csv"].map(
-    name => saved("{folder}/{name}")
-  )
+const output_names: List<Text> = [
+  "feeds/pazar.csv", "feeds/vitrin.json", "changes/pazar.csv", "changes/vitrin.json",
+  "catalog.html", "held-back.csv",
+]
+
+// The text of each file that the folder has, of those that a run writes for pazar and vitrin.
+fn outputs_in(folder: Str) -> Map<Text, Text> {
+  Map.of_pairs(output_names.filter_map(name => (name, try read_file("{folder}/{name}"))))
 }
 
 test "the day after a volume sells, its set is withdrawn and another volume is added"
     with scenarios {
-  with_shop(() => {
+  on_machine(() => {
+    write_shop()
     expect run_after("K1", "--out mon").exit_code == 0
-    monday = usual_files("mon")
+    monday = outputs_in("mon")
+    expect monday.keys()
+      == ["feeds/pazar.csv", "feeds/vitrin.json", "catalog.html", "held-back.csv"]
     write_shop(k2_price: 100)
     expect run_after("K1\nK4\n", "--out tue --since mon") == CommandResult {
       stdout: """
@@ -466,7 +485,7 @@ test "the day after a volume sells, its set is withdrawn and another volume is a
       "pazar K6: its set T1 isn't listed, and it has no price of its own",
     ]
     expect catalog_ids("tue") == ["K5", "K2"]
-    expect usual_files("mon") == monday and read_file("mon/changes/pazar.csv") is none
+    expect outputs_in("mon") == monday
   })
 }
 
@@ -489,7 +508,8 @@ const old_json = `
 const since_old = "stock outlets --out o --since old"
 
 test "an old feed may be in either format, missing, or of no outlet" with scenarios {
-  with_shop(() => {
+  on_machine(() => {
+    write_shop()
     if each(true, false) {
       write_file("old/feeds/pazar.json", old_json)
     } else {
@@ -513,7 +533,8 @@ test "an old feed may be in either format, missing, or of no outlet" with scenar
 }
 
 test "changes that a run didn't write are pointed out, and kept" with scenarios {
-  with_shop(() => {
+  on_machine(() => {
+    write_shop()
     write_file("old/feeds/pazar.csv", old_csv)
     write_file("o/changes/pazar.json", "[]")
     warnings = ["pazar.csv", "pazar.json", "vitrin.json"].map(
@@ -526,7 +547,8 @@ test "changes that a run didn't write are pointed out, and kept" with scenarios 
 }
 
 test "the folder that was uploaded isn't written to" with scenarios {
-  with_shop(() => {
+  on_machine(() => {
+    write_shop()
     write_file("uploaded/feeds/pazar.csv", old_csv)
     since = each("./uploaded", "uploaded/", "uploaded/feeds/..")
     expect run_command("stock outlets --out uploaded --since {since}")
@@ -538,7 +560,8 @@ test "the folder that was uploaded isn't written to" with scenarios {
 }
 
 test "old feeds that can't be trusted are refused, and nothing is written" with scenarios {
-  with_shop(() => {
+  on_machine(() => {
+    write_shop()
     write_file("old/catalog.html", "")
     expect run_command(since_old) == refusal(`"old/feeds": no such file or folder`)
     write_file("old/feeds/vitrin.json/x", "")
@@ -547,7 +570,7 @@ test "old feeds that can't be trusted are refused, and nothing is written" with 
     expect run_command(since_old) == refusal("old/feeds/pazar.csv: it has the id K1 twice")
     write_file("old/feeds/pazar.json", old_json)
     expect run_command(since_old) == refusal("old/feeds has both pazar.csv and pazar.json")
-    expect read_file("o/feeds/pazar.csv") is none and read_file("o/changes/pazar.csv") is none
+    expect outputs_in("o").is_empty()
   })
 }
 
@@ -556,7 +579,8 @@ test "a damaged old feed is used or refused, without a crash" (
   new_byte: u8?,
   format: Format,
 ) with scenarios {
-  with_shop(() => {
+  on_machine(() => {
+    write_shop()
     source: Str = if format is :csv { old_csv } else { old_json }
     write_file("old/feeds/pazar.{format.name}", damaged(source, position, new_byte))
     code = run_command(since_old).exit_code
@@ -565,17 +589,15 @@ test "a damaged old feed is used or refused, without a crash" (
 }
 
 test "two runs at once don't leave one's changes beside the other's feeds" with scenarios {
-  with_shop(() => {
+  on_machine(() => {
+    write_shop()
     write_file("old/feeds/pazar.csv", old_csv)
     write_file("sold", "K4")
     check_concurrent(since_old, "{since_old} --sold sold")
   })
 }
 
-const semaver = `{"id": "semaver", "title": "Semaver", "authors": ["Sait Faik"]}`
-
-const two_volumes =
-  `{"id": "memed", "title": "İnce Memed", "authors": ["Yaşar Kemal"], "volume_count": 2}`
+const by_sait_faik = `, "authors": ["Sait Faik"]`
 
 fn pazar_banning(words: List<Text>, limits: Str = `"title": 80`) -> Text {
   outlet_json("pazar", limits, ", \"banned_words\": {json.encode(words)}")
@@ -584,21 +606,24 @@ fn pazar_banning(words: List<Text>, limits: Str = `"title": 80`) -> Text {
 // Copies of Semaver with these notes, from K1 on.
 fn noted(notes: [Text?]) -> List<Text> {
   List.filled_by(notes.size, at => {
-    book("K{at + 1}", "semaver", "\"price\": 90, \"note\": {json.encode(notes[at])}")
+    shop_book("K{at + 1}", "semaver", "\"price\": 90, \"note\": {json.encode(notes[at])}")
   })
 }
 
 test "a note with a banned word is left out at just that outlet" with scenarios {
-  with_example(() => {
+  on_machine(() => {
     copies =
       noted(["Temiz kopya. WhatsApp'tan yazın", "Kargosu bizden", "KARGO/posta bedava", none])
     vitrin = outlet_json("vitrin", format: :json)
-    write_inputs(semaver, copies, "", [pazar_banning([]), vitrin])
+    write_inputs(semaver(by_sait_faik), copies, "", [pazar_banning([]), vitrin])
     counts = "4 listings; 0 copies and 0 sets held back"
     expect run_command("stock outlets --out mon")
       == CommandResult { stdout: "pazar: {counts}\nvitrin: {counts}\n" }
 
-    write_inputs(semaver, copies, "", [pazar_banning(["whatsapp", "kargo", "Kargo"]), vitrin])
+    write_inputs(semaver(by_sait_faik), copies, "", [
+      pazar_banning(["whatsapp", "kargo", "Kargo"]),
+      vitrin,
+    ])
     expect run_command("stock outlets --out o --since mon") == CommandResult {
       stdout: "pazar: {counts}; 0 to withdraw, 2 to update, 0 to add\n"
         + "vitrin: {counts}; 0 to withdraw, 0 to update, 0 to add\n",
@@ -607,7 +632,10 @@ test "a note with a banned word is left out at just that outlet" with scenarios 
     bare = "Semaver. Sait Faik."
     expect column("pazar", "description")
       == [bare, "{bare} Satıcı notu: Kargosu bizden.", bare, bare]
-    expect usual_files("o")[1..] == usual_files("mon")[1..]
+    for name in ["feeds/vitrin.json", "catalog.html", "held-back.csv"] {
+      expect saved("o/{name}") == saved("mon/{name}")
+    }
+
     for note in ["Temiz kopya. WhatsApp'tan yazın.", "KARGO/posta bedava."] {
       expect saved("o/feeds/vitrin.json").contains(note)
     }
@@ -615,13 +643,13 @@ test "a note with a banned word is left out at just that outlet" with scenarios 
 }
 
 test "banned words match by Turkish rules, and may be numbers" with scenarios {
-  with_example(() => {
+  on_machine(() => {
     copies = noted([
       "İNDİRİM yapılır", "INDIRIM yapılır", "Pazarlık olur", "Kapıda ödeme", "Tel: 0532-111",
       "Raf 05321",
     ])
     pazar = pazar_banning(["indirim", "PAZARLIK", "o\u{308}deme", "0532"])
-    expect run_on(semaver, copies, "", [pazar]).exit_code == 0
+    expect run_on(semaver(by_sait_faik), copies, "", [pazar]).exit_code == 0
     expect column("pazar", "description")
       == ["", " Satıcı notu: INDIRIM yapılır.", "", "", "", " Satıcı notu: Raf 05321."].map(
         note => "Semaver. Sait Faik.{note}"
@@ -630,8 +658,8 @@ test "banned words match by Turkish rules, and may be numbers" with scenarios {
 }
 
 test "a note takes the room of a banned sentence that the program wrote" with scenarios {
-  with_example(() => {
-    edition = semaver.replace("}", `, "isbn": "9789750807140"}`)
+  on_machine(() => {
+    edition = semaver(by_sait_faik + `, "isbn": "9789750807140"`)
     pazar = pazar_banning(["ISBN"], `"title": 80, "description": 45`)
     expect run_on(edition, noted(["Temiz kopya"]), "", [pazar]).exit_code == 0
     expect column("pazar", "description") == ["Semaver. Sait Faik. Satıcı notu: Temiz kopya."]
@@ -640,12 +668,12 @@ test "a note takes the room of a banned sentence that the program wrote" with sc
 }
 
 test "a set loses just the note that has a banned word" with scenarios {
-  with_example(() => {
+  on_machine(() => {
     copies = [
-      book("K1", "memed", `"price": 90, "set": "T1", "volumes": [1], "note": "Kargo bedava"`),
-      book("K2", "memed", `"price": 90, "set": "T1", "volumes": [2], "note": "Ayracı içinde"`),
+      shop_book("K1", "memed", `"price": 90, "set": "T1", "volumes": [1], "note": "Kargo bedava"`),
+      shop_book("K2", "memed", `"price": 90, "set": "T1", "volumes": [2], "note": "Ayracı içinde"`),
     ]
-    expect run_on(two_volumes, copies, `{"id": "T1", "price": 150}`, [
+    expect run_on(memed(2), copies, `{"id": "T1", "price": 150}`, [
       pazar_banning(["kargo"]),
     ]).exit_code == 0
     expect column("pazar", "description")
@@ -654,7 +682,7 @@ test "a set loses just the note that has a banned word" with scenarios {
 }
 
 test "a description may end up empty, while the other fields keep the word" with scenarios {
-  with_example(() => {
+  on_machine(() => {
     edition = `{"id": "hava", "title": "Hava Kargo Taşımacılığı", "publisher": "Kargo Yayınları"}`
     pazar = outlet_json("pazar", fields: `, "banned_words": ["kargo"], "required": ["publisher"]`)
     expect run_on(edition, [shop_book("K1", "hava", `"price": 90`)], "", [pazar]).exit_code == 0
@@ -668,30 +696,34 @@ test "a description may end up empty, while the other fields keep the word" with
 }
 
 test "an entry that isn't one word is refused, and nothing is written" with scenarios {
-  with_example(() => {
+  on_machine(() => {
     words: List<Text> = each(["kargo", "kapıda ödeme"], [""])
-    expect run_on(semaver, noted([none]), "", [pazar_banning(words)]) == refusal(
+    expect run_on(semaver(by_sait_faik), noted([none]), "", [pazar_banning(words)]) == refusal(
       "outlets: \"[0].banned_words[{words.size - 1}]\": "
         + "has to be exactly one word, of letters and digits"
     )
-    expect read_file("o/feeds/pazar.csv") is none
+    expect outputs_in("o").is_empty()
   })
 }
 
 test "what has a banned word in its faults is held back from just that outlet" with scenarios {
-  with_example(() => {
+  on_machine(() => {
     copies = [
-      book("K1", "memed", `"price": 90, "set": "T1", "volumes": [1], "publisher": "Can"`),
-      book("K2", "memed", `"price": 90, "set": "T1", "volumes": [2], "publisher": "Cem"`),
-      book(
+      shop_book("K1", "memed", `"price": 90, "set": "T1", "volumes": [1], "publisher": "Can"`),
+      shop_book("K2", "memed", `"price": 90, "set": "T1", "volumes": [2], "publisher": "Cem"`),
+      shop_book(
         "K3",
         "semaver",
         `"price": 90, "defects": [{"kind": "stains", "detail": "kargo etiketi"}]`,
       ),
     ]
     both = [pazar_banning(["kargo", "yayınevi"]), outlet_json("vitrin")]
-    expect run_on("{two_volumes}, {semaver}", copies, `{"id": "T1", "price": 150}`, both).exit_code
-      == 0
+    expect run_on(
+      "{memed(2)}, {semaver(by_sait_faik)}",
+      copies,
+      `{"id": "T1", "price": 150}`,
+      both,
+    ).exit_code == 0
     expect held_back("o") == [
       "pazar T1: its faults have the word yayınevi, which the outlet bans",
       "pazar K3: its faults have the word kargo, which the outlet bans",
@@ -700,30 +732,12 @@ test "what has a banned word in its faults is held back from just that outlet" w
   })
 }
 
-// Three copies of Semaver, and a set of three in which only K4 has a price of its own.
-fn write_stall(outlet_list: [Text] = [outlet_json("pazar")]) {
-  copies: List<Text> = [
-    shop_book("K1", "semaver", `"price": 90`),
-    shop_book("K2", "semaver", `"price": 80`),
-    shop_book("K3", "semaver", `"price": 70`),
-    shop_book("K4", "memed", `"set": "T1", "volumes": [1], "price": 280`),
-    shop_book("K5", "memed", `"set": "T1", "volumes": [2]`),
-    shop_book("K6", "memed", `"set": "T1", "volumes": [3]`),
-  ]
-  editions = "{semaver}, {two_volumes.replace("2", "3")}"
-  write_inputs(editions, copies, `{"id": "T1", "price": 750}`, outlet_list)
-}
-
-fn with_stall(scene: fn()) {
-  with_example(() => {
-    write_stall()
-    scene()
-  })
-}
-
 test "every file of sales counts" with scenarios {
-  with_example(() => {
-    write_stall([outlet_json("pazar"), outlet_json("vitrin", format: :json)])
+  on_machine(() => {
+    write_shop(more_copies: [shop_book("K3", "semaver", `"price": 70`)], outlet_list: [
+      outlet_json("pazar"),
+      outlet_json("vitrin", format: :json),
+    ])
     write_file("a.txt", "K1")
     write_file("b.txt", "K3\n")
     write_file("c.txt", "K3\n")
@@ -741,7 +755,8 @@ test "every file of sales counts" with scenarios {
 }
 
 test "a repeated --since or --out is refused, and nothing is written" with scenarios {
-  with_stall(() => {
+  on_machine(() => {
+    write_shop()
     expect run_command("stock outlets --out mon").exit_code == 0
     expect run_after("K5", "--since mon --out tue").exit_code == 0
     (options, repeated) = each(
@@ -752,7 +767,7 @@ test "a repeated --since or --out is refused, and nothing is written" with scena
     )
     expect run_command("stock outlets {options}")
       == refusal("{repeated} was given twice (see --help)")
-    expect read_file("wed/catalog.html") is none and read_file("thu/catalog.html") is none
+    expect outputs_in("wed").is_empty() and outputs_in("thu").is_empty()
   })
 }
 
@@ -774,7 +789,8 @@ type SalesFiles = List<(List<Sale>, Saving)> where 1 <= it.size <= 4
 
 test "sales count the same, however they're divided among files" (files: SalesFiles)
     with scenarios {
-  with_shop(() => {
+  on_machine(() => {
+    write_shop()
     var options = "", lines = List<Text>()
     for at, (sold, saving) in files {
       ids = sold.map(sale => "{sale.id}")
@@ -784,13 +800,14 @@ test "sales count the same, however they're divided among files" (files: SalesFi
     }
 
     expect run_command("stock outlets --out o{options}") == run_after(lines.join("\n"), "--out one")
-    expect usual_files("o") == usual_files("one")
+    expect outputs_in("o").size == 4 and outputs_in("o") == outputs_in("one")
     expect not catalog_ids("o").any(id => lines.has(id))
   })
 }
 
 test "each file of sales is checked, and none is overwritten" with scenarios {
-  with_shop(() => {
+  on_machine(() => {
+    write_shop()
     write_file("good", "K1\nK2\n")
     write_file("mistyped", "K4\nk5\n")
     write_file("o/held-back.csv", "K4")
@@ -801,7 +818,7 @@ test "each file of sales is checked, and none is overwritten" with scenarios {
     )
     options = each("--sold {file} --sold good", "--sold good --sold {file}")
     expect run_command("stock outlets -o o {options}") == refusal(message)
-    expect read_file("o/feeds/pazar.csv") is none
+    expect outputs_in("o").keys() == ["held-back.csv"]
   })
 }
 
@@ -812,22 +829,17 @@ fn has_feeds_refusal(folder: Str) -> CommandResult {
   )
 }
 
-fn pazar_files(folder: Str) -> List<Text?> {
-  ["feeds/pazar.csv", "changes/pazar.csv", "catalog.html", "held-back.csv"].map(
-    name => read_file("{folder}/{name}")
-  )
-}
-
 test "a day's command can't be repeated, so what it added is still withdrawn" with scenarios {
-  with_stall(() => {
+  on_machine(() => {
+    write_shop(outlet_list: [outlet_json("pazar")])
     expect run_command("stock outlets --out mon").exit_code == 0
     expect run_after("K5\n", "--since mon --out tue").exit_code == 0
-    uploaded = pazar_files("mon") + pazar_files("tue")
+    uploaded = (outputs_in("mon"), outputs_in("tue"))
     expect run_after("K5\nK4\n", "--since mon --out tue") == has_feeds_refusal("tue")
-    expect pazar_files("mon") + pazar_files("tue") == uploaded
+    expect (outputs_in("mon"), outputs_in("tue")) == uploaded
 
     expect run_after("K5\nK4\n", "--since tue --out wed") == CommandResult {
-      stdout: "pazar: 3 listings; 1 copy and 1 set held back; 1 to withdraw, 0 to update, 0 to add\n"
+      stdout: "pazar: 2 listings; 1 copy and 1 set held back; 1 to withdraw, 0 to update, 0 to add\n"
         + "2 copies sold\n",
     }
 
@@ -841,11 +853,12 @@ type Rounds = List<Round> where it.size <= 6
 
 test "a run with --since only ever writes to a folder that had no feeds" (rounds: Rounds)
     with scenarios {
-  with_shop(() => {
+  on_machine(() => {
+    write_shop()
     expect run_command("stock outlets --out mon").exit_code == 0
     var written = Set.of([Day.mon]), lines = ""
     for round in rounds {
-      had = Day.all.map(day => pazar_files(day.name))
+      had = Day.all.map(day => outputs_in(day.name))
       lines += "{round.sale.id}\n"
       since = if round.since is some(day) { " --since {day.name}" } else { "" }
       code = run_after(lines, "--out {round.out.name}{since}").exit_code
@@ -853,7 +866,7 @@ test "a run with --since only ever writes to a folder that had no feeds" (rounds
       is_refused = round.since is some(day) and (written.has(round.out) or not written.has(day))
       expect code == if is_refused { 2 } else { 0 }
       for at, day in Day.all {
-        if is_refused or day != round.out { expect pazar_files(day.name) == had[at] }
+        if is_refused or day != round.out { expect outputs_in(day.name) == had[at] }
       }
 
       if not is_refused { written.add(round.out) }
@@ -862,7 +875,8 @@ test "a run with --since only ever writes to a folder that had no feeds" (rounds
 }
 
 test "a run with --since doesn't overwrite the feeds of one that ran beside it" with scenarios {
-  with_shop(() => {
+  on_machine(() => {
+    write_shop()
     write_file("old/feeds/pazar.csv", old_csv)
     write_file("sold", "K4")
     results = tasks.map([since_old, "{since_old} --sold sold"], command => run_command(command))
@@ -879,14 +893,15 @@ fn unsold_refusal(outlet_name: Str, set: Str, id: Str) -> CommandResult {
 }
 
 test "a copy that left its set too late isn't put on sale when the set sells" with scenarios {
-  with_stall(() => {
+  on_machine(() => {
+    write_shop(outlet_list: [outlet_json("pazar")])
     expect run_command("stock outlets --out mon").exit_code == 0
-    write_file("stock", saved("stock").replace(`"set": "T1", "volumes": [1]`, `"volumes": [1]`))
+    write_shop(is_k4_in_set: false, outlet_list: [outlet_json("pazar")])
     expect run_after("T1\n", "--since mon --out tue") == unsold_refusal("pazar", "T1", "K4")
-    expect pazar_files("tue").all(file => file is none)
+    expect outputs_in("tue").is_empty()
 
     expect run_after("K5\nK6\n", "--since mon --out tue") == CommandResult {
-      stdout: "pazar: 4 listings; 0 copies and 0 sets held back; 1 to withdraw, 0 to update, 1 to add\n"
+      stdout: "pazar: 3 listings; 0 copies and 0 sets held back; 1 to withdraw, 0 to update, 1 to add\n"
         + "2 copies sold\n",
     }
 
@@ -895,7 +910,7 @@ test "a copy that left its set too late isn't put on sale when the set sells" wi
     expect pazar_changes("wed") == ["withdraw T1 750.00 K4 K5 K6"]
 
     // Without --since, the stock alone says what a set has.
-    expect run_after("T1\n").exit_code == 0 and column("pazar", "id") == ["K1", "K2", "K3", "K4"]
+    expect run_after("T1\n").exit_code == 0 and column("pazar", "id") == ["K1", "K2", "K4"]
   })
 }
 
@@ -926,7 +941,7 @@ fn write_volumes(places: [Whereabouts], accent: Accent, format: Format) {
   }
 
   sets = [1, 2].map(number => "\{\"id\": \"{accent.letter}{number}\", \"price\": 750}")
-  write_inputs(shop_editions, copies, sets.join(", "), [
+  write_inputs(memed(3), copies, sets.join(", "), [
     outlet_json("vitrin", fields: `, "takes_sets": false`),
     outlet_json("pazar", format: format),
   ])
@@ -939,7 +954,7 @@ test "a run is refused just when a sold set was uploaded with a copy that's now 
   accents: [Accent; 3],
   format: Format,
 ) with scenarios {
-  with_example(() => {
+  on_machine(() => {
     [on_monday, today, in_sales] = accents else panic("there are three")
     write_volumes([:in_set, :in_set, :in_set], on_monday, format)
     expect run_command("stock outlets --out mon").exit_code == 0
@@ -963,7 +978,7 @@ test "a run is refused just when a sold set was uploaded with a copy that's now 
     result = run_after(lines, "--since mon --out o")
     if is_set_sold and unsold.first() is some(id) {
       expect result == unsold_refusal("pazar", "{today.letter}1", id)
-      expect pazar_files("o").all(file => file is none)
+      expect outputs_in("o").is_empty()
     } else {
       expect result.exit_code == 0 and column("vitrin", "id") == unsold
     }
@@ -972,7 +987,7 @@ test "a run is refused just when a sold set was uploaded with a copy that's now 
 
 test "a copy is in its set and its edition however their accents were typed, but not their case"
     with scenarios {
-  with_example(() => {
+  on_machine(() => {
     editions = `
       {"id": "sefiller", "title": "Sefiller", "volume_count": 2},
       {"id": "çalıkuşu", "title": "Çalıkuşu"}
@@ -1009,7 +1024,7 @@ fn write_set(entries: Naming, names: [Naming]) {
     "\{\"id\": \"{entries.edition.letter}iirler\", \"title\": \"Şiirler\", \"volume_count\": {names.size}}",
     copies,
     "\{\"id\": \"{entries.set.letter}1\", \"price\": 750}",
-    [outlet_json("pazar"), outlet_json("vitrin", fields: `, "takes_sets": false`, format: :json)],
+    shop_outlets(),
   )
 }
 
@@ -1017,12 +1032,13 @@ test "retyping the accents in a copy's set or edition changes nothing" (
   entries: Naming,
   names: [Naming; 3],
 ) with scenarios {
-  with_example(() => {
+  on_machine(() => {
     for sale_lines in ["K2", "Ş1", ""] {
       write_set(entries, [entries, entries, entries])
       as_entered = run_after(sale_lines, "--out same")
       write_set(entries, names)
-      expect run_after(sale_lines) == as_entered and usual_files("o") == usual_files("same")
+      expect run_after(sale_lines) == as_entered
+      expect outputs_in("o").size == 4 and outputs_in("o") == outputs_in("same")
     }
 
     expect column("pazar", "id") == ["{entries.set.letter}1"]
@@ -1031,7 +1047,7 @@ test "retyping the accents in a copy's set or edition changes nothing" (
 }
 
 test "a surname stays whole before v.d., haz., fils or an initial" with scenarios {
-  with_example(() => {
+  on_machine(() => {
     authors: List<Text> = [
       "Halil İnalcık v.d.",
       "Mehmet Kaplan haz.",
@@ -1043,7 +1059,7 @@ test "a surname stays whole before v.d., haz., fils or an initial" with scenario
     ]
     copies = List.filled_by(authors.size, at => {
       translator = if at == 2 { `, "translator": "Tarık Dursun K"` } else { "" }
-      book("K{at + 1}", "e", "\"price\": 90, \"authors\": [\"{authors[at]}\"]{translator}")
+      shop_book("K{at + 1}", "e", "\"price\": 90, \"authors\": [\"{authors[at]}\"]{translator}")
     })
 
     both = [
