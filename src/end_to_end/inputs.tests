@@ -1,11 +1,14 @@
 // Which stocks, outlets and options the command takes, and which it refuses.
 import server/scenarios { CommandResult, run_command, write_file }
-import ../helpers { outlet_json }
+import ../helpers { book, outlet_json }
 import ../main { on_machine }
-import ./running { column, held_back, outputs_in, refusal, run_after, run_on, saved, write_inputs }
+import ./running {
+  Uploaded, column, expect_no_changes, held_back, outputs_in, refusal, run_after, run_on, saved,
+  write_inputs,
+}
 import ./samples {
-  Accent, damaged, example_outlets, example_stock, shop_book, shop_outlets, write_example,
-  write_shop,
+  Accent, damaged, example_outlets, example_stock, nutuk_in_two, semaver, shop_book, shop_outlets,
+  write_example, write_shop,
 }
 
 test "bad input exits with 2, and nothing is written" with scenarios {
@@ -51,6 +54,51 @@ test "a damaged file is used or refused, without a crash" (
     }
 
     expect run_command("stock outlets -o o").exit_code is 0 | 2
+  })
+}
+
+test "a misspelled field stops the run, since it could hide a fault" with scenarios {
+  on_machine(() => {
+    damaged_copy = shop_book("K1", "semaver", `"price": 90, "defect": [{"kind": "missing_pages"}]`)
+    expect run_on(semaver(), [damaged_copy], "", [outlet_json()])
+      == refusal(`stock: "copies[0]": line 1: defect isn't allowed here. Did you mean defects?`)
+    expect outputs_in("o").is_empty()
+  })
+}
+
+test "a copy and a set can't share an id" with scenarios {
+  on_machine(() => {
+    copies = [shop_book("K1", "semaver", `"price": 90`)]
+    expect run_on("{semaver()}, {nutuk_in_two}", copies, `{"id": "K1", "price": 300}`, [
+      outlet_json(),
+    ]) == refusal("stock: the id K1 is used twice")
+    expect outputs_in("o").is_empty()
+  })
+}
+
+test "a copy or a set that makes no sense is only held back" with scenarios {
+  on_machine(() => {
+    copies = [
+      shop_book("K1", "semaver", `"price": 90`),
+      shop_book("K2", "yok", `"price": 90`),
+      shop_book("K3", "semaver", `"price": null`),
+      shop_book("K4", "nutuk", `"price": 90`),
+      shop_book("K5", "nutuk", `"price": 90, "volumes": [3]`),
+      shop_book("K6", "semaver", `"price": 90, "defects": [{"kind": "other"}]`),
+      shop_book("K7", "nutuk", `"set": "T1", "volumes": [1]`),
+      shop_book("K8", "nutuk", `"set": "T1", "volumes": [1]`),
+      shop_book("K9", "nutuk", `"set": "T2", "volumes": [1]`),
+      book("K10", "nutuk", `"set": "T2", "volumes": [2]`, seller: "Moda Kitap"),
+    ]
+    sets = `{"id": "T1", "price": 300}, {"id": "T2", "price": 300}, {"id": "T3", "price": 300}`
+    write_inputs("{semaver()}, {nutuk_in_two}", copies, sets, [outlet_json()])
+    expect_no_changes([
+      Uploaded {
+        outlet: "pazar",
+        counts: "1 listing; 9 copies and 3 sets held back",
+        rows: ["K1,Ada Sahaf,Semaver,,,,,,,,,,Kitap,İyi,90.00,Semaver.,K1"],
+      },
+    ])
   })
 }
 

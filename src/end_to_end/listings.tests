@@ -2,8 +2,10 @@
 import server/scenarios { CommandResult, run_command, write_file }
 import ../helpers { outlet_json }
 import ../main { on_machine }
-import ./running { cells, column, held_back, run_on, saved }
-import ./samples { empty_stock, example_summary, shop_book, write_example }
+import ./running {
+  Uploaded, cells, column, expect_no_changes, held_back, run_on, saved, write_inputs,
+}
+import ./samples { empty_stock, example_summary, nutuk_in_two, semaver, shop_book, write_example }
 
 test "the example" with scenarios {
   on_machine(() => {
@@ -34,6 +36,153 @@ test "an empty stock empties the feeds" with scenarios {
     write_file("empty", empty_stock)
     expect run_command("empty outlets -o o").exit_code == 0
     expect saved("o/feeds/pazar.csv").lines().size == 1 and saved("o/feeds/vitrin.json") == "[]\n"
+  })
+}
+
+test "each copy and set gets the best label whose promise it keeps" with scenarios {
+  on_machine(() => {
+    grades = ["new", "like_new", "very_good", "good", "fair", "poor"]
+    singles = List.filled_by(6, at => shop_book("K{at + 1}", "semaver", `"price": 90`, grades[at]))
+    volumes: List<Text> = [
+      shop_book("K7", "nutuk", `"set": "T1", "volumes": [1], "price": 90`, "new"),
+      shop_book("K8", "nutuk", `"set": "T1", "volumes": [2]`, "fair"),
+      shop_book("K9", "nutuk", `"set": "T2", "volumes": [1], "price": 90`, "new"),
+      shop_book("K10", "nutuk", `"set": "T2", "volumes": [2], "price": 90`, "poor"),
+    ]
+    sets = `{"id": "T1", "price": 300}, {"id": "T2", "price": 300}`
+    scale = `{"label": "B", "at_least": "good"}, {"label": "C", "at_least": "fair"}, `
+      + `{"label": "A", "at_least": "like_new"}`
+    write_inputs("{semaver()}, {nutuk_in_two}", singles + volumes, sets, [
+      outlet_json(grades: scale),
+    ])
+    expect_no_changes([
+      Uploaded {
+        outlet: "pazar",
+        counts: "7 listings; 2 copies and 1 set held back",
+        rows: [
+          "T1,Ada Sahaf,Nutuk 2 Cilt Takım,,,,,,,,,,Kitap,C,300.00,Nutuk.,K7 K8",
+          "K1,Ada Sahaf,Semaver,,,,,,,,,,Kitap,A,90.00,Semaver.,K1",
+          "K2,Ada Sahaf,Semaver,,,,,,,,,,Kitap,A,90.00,Semaver.,K2",
+          "K3,Ada Sahaf,Semaver,,,,,,,,,,Kitap,B,90.00,Semaver.,K3",
+          "K4,Ada Sahaf,Semaver,,,,,,,,,,Kitap,B,90.00,Semaver.,K4",
+          "K5,Ada Sahaf,Semaver,,,,,,,,,,Kitap,C,90.00,Semaver.,K5",
+          "K9,Ada Sahaf,Nutuk 1. Cilt (EKSİK CİLT),,,,,,,,,,Kitap,A,90.00,Eksik cilt: 2 (tamamı 2 cilt). Nutuk.,K9",
+        ],
+      },
+    ])
+  })
+}
+
+test "a category goes to its own place, its parent's or the default" with scenarios {
+  on_machine(() => {
+    copies = [
+      shop_book("K1", "semaver", `"price": 90, "category": "edebiyat/ŞİİR/Divan"`),
+      shop_book("K2", "semaver", `"price": 90, "category": "Edebiyat/Roman"`),
+      shop_book("K3", "semaver", `"price": 90, "category": "Edebiyatçılar"`),
+      shop_book("K4", "semaver", `"price": 90`),
+    ]
+    places = `"categories": {"EDEBİYAT": "10", "Edebiyat/Şiir": "12"}`
+    write_inputs(semaver(), copies, "", [
+      outlet_json("pazar", categories: places + `, "default_category": "Kitap"`),
+      outlet_json("dar", categories: places),
+    ])
+    expect_no_changes([
+      Uploaded {
+        outlet: "pazar",
+        counts: "4 listings; 0 copies and 0 sets held back",
+        rows: [
+          "K1,Ada Sahaf,Semaver,,,,,,,,,,12,İyi,90.00,Semaver.,K1",
+          "K2,Ada Sahaf,Semaver,,,,,,,,,,10,İyi,90.00,Semaver.,K2",
+          "K3,Ada Sahaf,Semaver,,,,,,,,,,Kitap,İyi,90.00,Semaver.,K3",
+          "K4,Ada Sahaf,Semaver,,,,,,,,,,Kitap,İyi,90.00,Semaver.,K4",
+        ],
+      },
+      Uploaded {
+        outlet: "dar",
+        counts: "2 listings; 2 copies and 0 sets held back",
+        rows: [
+          "K1,Ada Sahaf,Semaver,,,,,,,,,,12,İyi,90.00,Semaver.,K1",
+          "K2,Ada Sahaf,Semaver,,,,,,,,,,10,İyi,90.00,Semaver.,K2",
+        ],
+      },
+    ])
+  })
+}
+
+test "a title gives up its least important words first, and never its warning" with scenarios {
+  on_machine(() => {
+    edition = `
+      {"id": "e", "title": "Saatleri Ayarlama Enstitüsü", "authors": ["Ahmet Hamdi Tanpınar"],
+       "publisher": "Remzi Kitabevi", "year": 1961, "printing": 1}
+      `
+    copies = [
+      shop_book("K1", "e", `"price": 90, "signatures": [{"by": "author"}]`),
+      shop_book("K2", "e", `"price": 90, "defects": [{"kind": "missing_pages"}]`),
+    ]
+    outlet_list = [("genis", 94), ("orta", 49), ("dar", 24), ("endar", 23)].map(
+      ((name, max)) => outlet_json(name, "\"title\": {max}, \"description\": 18")
+    )
+    write_inputs(edition, copies, "", outlet_list)
+    expect_no_changes([
+      Uploaded {
+        outlet: "genis",
+        counts: "2 listings; 0 copies and 0 sets held back",
+        rows: [
+          "K1,Ada Sahaf,Saatleri Ayarlama Enstitüsü - Ahmet Hamdi Tanpınar - İmzalı - 1. Baskı - Remzi Kitabevi - 1961,Ahmet Hamdi Tanpınar,,Remzi Kitabevi,1961,1,,,,,Kitap,İyi,90.00,Yazarından imzalı.,K1",
+          "K2,Ada Sahaf,Saatleri Ayarlama Enstitüsü - Ahmet Hamdi Tanpınar - 1. Bs. - Remzi Kit. - 1961 (EKSİK SAYFA),Ahmet Hamdi Tanpınar,,Remzi Kitabevi,1961,1,,,,,Kitap,İyi,90.00,Eksik sayfa. 1961.,K2",
+        ],
+      },
+      Uploaded {
+        outlet: "orta",
+        counts: "2 listings; 0 copies and 0 sets held back",
+        rows: [
+          "K1,Ada Sahaf,Saatleri Ayarlama Enst. - A. H. Tanpınar - İmzalı,Ahmet Hamdi Tanpınar,,Remzi Kitabevi,1961,1,,,,,Kitap,İyi,90.00,Yazarından imzalı.,K1",
+          "K2,Ada Sahaf,Saatleri Ayarlama Enstitüsü - 1961 (EKSİK SAYFA),Ahmet Hamdi Tanpınar,,Remzi Kitabevi,1961,1,,,,,Kitap,İyi,90.00,Eksik sayfa. 1961.,K2",
+        ],
+      },
+      Uploaded {
+        outlet: "dar",
+        counts: "2 listings; 0 copies and 0 sets held back",
+        rows: [
+          "K1,Ada Sahaf,Saatleri Ayarlama Enst.,Ahmet Hamdi Tanpınar,,Remzi Kitabevi,1961,1,,,,,Kitap,İyi,90.00,Yazarından imzalı.,K1",
+          "K2,Ada Sahaf,Saatleri … (EKSİK SAYFA),Ahmet Hamdi Tanpınar,,Remzi Kitabevi,1961,1,,,,,Kitap,İyi,90.00,Eksik sayfa. 1961.,K2",
+        ],
+      },
+      Uploaded {
+        outlet: "endar",
+        counts: "1 listing; 1 copy and 0 sets held back",
+        rows: [
+          "K1,Ada Sahaf,Saatleri Ayarlama Enst.,Ahmet Hamdi Tanpınar,,Remzi Kitabevi,1961,1,,,,,Kitap,İyi,90.00,Yazarından imzalı.,K1",
+        ],
+      },
+    ])
+  })
+}
+
+test "a set says which volume has each fault, and has no count of pages" with scenarios {
+  on_machine(() => {
+    edition = `
+      {"id": "memed", "title": "İnce Memed", "authors": ["Yaşar Kemal"], "volume_count": 4,
+       "pages": 436}
+      `
+    last = `"set": "T1", "volumes": [4], "note": "Ayracı içinde", `
+      + `"defects": [{"kind": "missing_pages", "detail": "33-48"}]`
+    first =
+      `"set": "T1", "volumes": [1, 2], "defects": [{"kind": "other", "detail": "küf kokusu"}], `
+        + `"signatures": [{"by": "author", "to": "Adalet Cimcoz"}]`
+    copies = [shop_book("K1", "memed", last), shop_book("K2", "memed", first)]
+    both = [outlet_json("pazar"), outlet_json("sayfali", fields: `, "required": ["pages"]`)]
+    write_inputs(edition, copies, `{"id": "T1", "price": 750}`, both)
+    expect_no_changes([
+      Uploaded {
+        outlet: "pazar",
+        counts: "1 listing; 0 copies and 0 sets held back",
+        rows: [
+          `T1,Ada Sahaf,İnce Memed 3/4 Cilt - Yaşar Kemal - İmzalı (EKSİK SAYFA VE CİLT),Yaşar Kemal,,,,,,,,,Kitap,İyi,750.00,"Eksik cilt: 3 (tamamı 4 cilt). Eksik sayfa (4. cilt): 33-48. Kusur (1-2. cilt): küf kokusu. Yazarından imzalı (1-2. cilt), Adalet Cimcoz adına ithaflı. İnce Memed. Yaşar Kemal. Satıcı notu (4. cilt): Ayracı içinde.",K2 K1`,
+        ],
+      },
+      Uploaded { outlet: "sayfali", counts: "0 listings; 2 copies and 1 set held back", rows: [] },
+    ])
   })
 }
 
@@ -218,5 +367,40 @@ test "a surname stays whole before v.d., haz., fils or an initial" with scenario
       "YAZILAR - A. H. TANPINAR",
       "YAZILAR - A. M. EFENDİ",
     ]
+  })
+}
+
+test "translators who don't fit get initials, or else are left out" with scenarios {
+  on_machine(() => {
+    translators = [
+      "Sabahattin Eyüboğlu, Azra Erhat",
+      "Sabahattin Eyüboğlu ve Azra Erhat",
+      "İsmail Hakkı Uzunçarşılı (haz.)",
+      "Tarık Dursun K. / Azra Erhat",
+      "Antoine Marie de Saint-Exupéry",
+      "Kurt Vonnegut Jr. & Azra Erhat",
+      "Yakup Kadri Karaosmanoğlu ve Sabahattin Eyüboğlu",
+    ]
+    copies = List.filled_by(translators.size, at => {
+      shop_book("K{at + 1}", "semaver", "\"price\": 90, \"translator\": \"{translators[at]}\"")
+    })
+
+    pazar = outlet_json(limits: `"title": 80, "description": 8, "translator": 26`)
+    write_inputs(semaver(), copies, "", [pazar])
+    expect_no_changes([
+      Uploaded {
+        outlet: "pazar",
+        counts: "7 listings; 0 copies and 0 sets held back",
+        rows: [
+          `K1,Ada Sahaf,Semaver,,"S. Eyüboğlu, A. Erhat",,,,,,,,Kitap,İyi,90.00,Semaver.,K1`,
+          "K2,Ada Sahaf,Semaver,,S. Eyüboğlu ve A. Erhat,,,,,,,,Kitap,İyi,90.00,Semaver.,K2",
+          "K3,Ada Sahaf,Semaver,,İ. H. Uzunçarşılı (haz.),,,,,,,,Kitap,İyi,90.00,Semaver.,K3",
+          "K4,Ada Sahaf,Semaver,,T. Dursun K. / A. Erhat,,,,,,,,Kitap,İyi,90.00,Semaver.,K4",
+          "K5,Ada Sahaf,Semaver,,A. M. de Saint-Exupéry,,,,,,,,Kitap,İyi,90.00,Semaver.,K5",
+          "K6,Ada Sahaf,Semaver,,K. Vonnegut Jr. & A. Erhat,,,,,,,,Kitap,İyi,90.00,Semaver.,K6",
+          "K7,Ada Sahaf,Semaver,,,,,,,,,,Kitap,İyi,90.00,Semaver.,K7",
+        ],
+      },
+    ])
   })
 }

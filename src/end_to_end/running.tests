@@ -62,3 +62,24 @@ const output_names: List<Text> = [
 pub fn outputs_in(folder: Str) -> Map<Text, Text> {
   Map.of_pairs(output_names.filter_map(name => (name, try read_file("{folder}/{name}"))))
 }
+
+pub const feed_headings: Text = "id,seller,title,author,translator,publisher,year,printing,isbn,"
+  + "language,binding,pages,category,grade,price,description,copies\r\n"
+
+// An outlet's CSV feed, and the counts that the summary gives for it.
+pub data Uploaded { outlet: Text, counts: Text, rows: List<Text> }
+
+// Runs the command with these as the old feeds, and expects it to write the same ones.
+pub fn expect_no_changes(feeds: [Uploaded]) {
+  var summary = ""
+  for feed in feeds {
+    rows = feed.rows.map(row => "{row}\r\n").join("")
+    write_file("old/feeds/{feed.outlet}.csv", feed_headings + rows)
+    summary += "{feed.outlet}: {feed.counts}; 0 to withdraw, 0 to update, 0 to add\n"
+  }
+
+  expect run_command(since_old) == CommandResult { stdout: summary }
+  for feed in feeds {
+    expect saved("o/feeds/{feed.outlet}.csv") == saved("old/feeds/{feed.outlet}.csv")
+  }
+}

@@ -1,7 +1,7 @@
 // The inputs that these tests share.
 import server/scenarios { write_file }
 import ../helpers { book, outlet_json }
-import ./running { write_inputs }
+import ./running { feed_headings, write_inputs }
 
 pub const example_stock: [u8] = embed "../../example/stock.json"
 pub const example_outlets: [u8] = embed "../../example/outlets.json"
@@ -19,8 +19,8 @@ pub fn write_example() {
 
 pub const empty_stock = `{"editions": [], "copies": []}`
 
-pub fn shop_book(id: Str, edition: Str, fields: Str) -> Text {
-  book(id, edition, fields, seller: "Ada Sahaf")
+pub fn shop_book(id: Str, edition: Str, fields: Str, grade: Str = "good") -> Text {
+  book(id, edition, fields, grade, seller: "Ada Sahaf")
 }
 
 pub fn semaver(fields: Str = "") -> Text {
@@ -31,6 +31,8 @@ pub fn memed(volume_count: Int) -> Text {
   `{"id": "memed", "title": "İnce Memed", "authors": ["Yaşar Kemal"], "volume_count": `
     + "{volume_count}}"
 }
+
+pub const nutuk_in_two = `{"id": "nutuk", "title": "Nutuk", "volume_count": 2}`
 
 pub fn shop_outlets() -> List<Text> {
   [outlet_json("pazar"), outlet_json("vitrin", fields: `, "takes_sets": false`, format: :json)]
@@ -76,8 +78,7 @@ pub table Accent | letter: Str {
 
 pub const old_k1 = "K1,Ada Sahaf,Semaver,,,,,,,,,,Kitap,İyi,90.00,Semaver.,K1\r\n"
 
-pub const old_csv: Text = "id,seller,title,author,translator,publisher,year,printing,isbn,language,"
-  + "binding,pages,category,grade,price,description,copies\r\n"
+pub const old_csv: Text = feed_headings
   + "T1,Ada Sahaf,İnce Memed 2/3 Cilt - Yaşar Kemal (EKSİK CİLT),Yaşar Kemal,,,,,,,,,Kitap,İyi,"
   + "750.00,Eksik cilt: 3 (tamamı 3 cilt). İnce Memed. Yaşar Kemal.,K4 K5\r\n"
   + old_k1
