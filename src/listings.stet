@@ -4,6 +4,7 @@ import ./abbreviations
 import ./bans
 import ./descriptions
 import ./details { Details }
+import ./given_names
 import ./grades
 import ./lengths { Limit, is_within }
 import ./line { Line }
@@ -160,7 +161,7 @@ fn is_left_out(field: Field, listing: Listing) -> Bool {
 fn fit_names(names: [Line], limit: Limit?) -> Text? {
   if names.is_empty() { return none }
 
-  short = names.map(name => abbreviations.of_name(name.value).map(forms => forms.1).join(" "))
+  short = names.map(name => given_names.short_forms(name.value).map(forms => forms.1).join(" "))
   full_or_short(names.map(name => name.value).join(", "), short.join(", "), limit)
 }
 

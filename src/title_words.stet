@@ -2,6 +2,7 @@
 part proofs/title_words
 
 import ./abbreviations
+import ./given_names
 import ./lengths { Limit, is_within }
 import ./offers { Offer }
 import ./titles { Draft, Part, Word }
@@ -53,7 +54,7 @@ spec fn is_name_of(text: [u8], person: [u8]) -> Bool {
 }
 
 spec fn is_name_in(text: [u8], names: [u8]) -> Bool {
-  any name in names.word_list() { text == name or abbreviations.is_initial_of(text, name) }
+  any name in names.word_list() { text == name or given_names.is_initial_of(text, name) }
 }
 
 spec fn starts_with_first_word(texts: [Text], phrase: [u8]) -> Bool {
@@ -185,7 +186,7 @@ fn author_words(authors: [Text]) -> List<Word> {
 
   var names = List<Word>()
   for at, author in authors {
-    for (full, short) in abbreviations.of_name(
+    for (full, short) in given_names.short_forms(
       if at < authors.size - 1 { "{author}," } else { author }
     ) {
       names.push(Word { part: :author, full, short })
