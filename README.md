@@ -126,7 +126,7 @@ Proved, for the function that writes a description (`ban_spares_the_rest`, in [s
 
 Proved, for the catalog's list of entries: it has each set that's for sale once, each copy that's for sale outside those sets once, and nothing else. No entry has a sold copy. The list is sorted by title, but that the order is the Turkish alphabet's is only tested. So is all that the page shows, including its grades, faults and prices.
 
-Proved, for each outlet's changes (`lead_safely`, in [src/changes.stet](src/changes.stet), and `Sales.cover`, in [src/sales.stet](src/sales.stet)), provided that the old feed is what the outlet really has:
+Proved, for each outlet's changes (`lead_safely`, in [src/changes.stet](src/changes.stet), and `Sales.sells_sets_as_listed`, in [src/sales.stet](src/sales.stet)), provided that the old feed is what the outlet really has:
 - **They end at the new feed.** Applied to the old feed, they give exactly the new one's listings, and touch none that's unchanged.
 - **They're safe row by row.** No row puts up a copy that another listing is offering at that step. A withdrawal gives a listing that's there, an update replaces one with the same copies, and an addition's id is free.
 - **They don't put a sold set's volume on sale.** If a line of the sales names a set, each copy that the old feed lists in it is sold or no longer in the stock, however the ids' accents were typed. Otherwise no changes are written. That the run is refused only then is only tested.

@@ -35,7 +35,7 @@ spec fn ready_offers(items: [Item]) -> [Offer] {
   items.flat_map(item => if item.outcome is :ready(offer) { [offer] } else { [] })
 }
 
-spec fn is_sold_in_a_set(id: Id, sets: [Item]) -> Bool {
+spec fn is_offered_in_a_set(id: Id, sets: [Item]) -> Bool {
   any set in sets {
     set.outcome is :ready(offer) and any book in offer.books { book.id == id }
   }
@@ -55,7 +55,7 @@ fn entries(items: Items) -> List<Offer> {
   claim is_permutation(
     result,
     ready_offers(items.sets)
-      + ready_offers(items.copies).filter(single => not is_sold_in_a_set(single.id, items.sets)),
+      + ready_offers(items.copies).filter(single => not is_offered_in_a_set(single.id, items.sets)),
   )
 
   // No entry has a copy that's been sold.
@@ -70,7 +70,7 @@ fn entries(items: Items) -> List<Offer> {
   sets = for_sale(items.sets)
   in_sets = Set.of(sets.flat_map(set => set.books.map(book => book.id)))
   singles = for_sale(items.copies).filter(single => not in_sets.has(single.id))
-  prove every id: Id { in_sets.has(id) == is_sold_in_a_set(id, items.sets) }
+  prove every id: Id { in_sets.has(id) == is_offered_in_a_set(id, items.sets) }
   in_order(sets + singles)
 }
 

@@ -110,7 +110,7 @@ fn run(options: Options) {
     any stock.read returned given {
       any load_sales returned sold {
         any load_old_feed(_, _, old_outlet) returned old_feed {
-          identical(old_outlet, outlet) and sold.cover(old_feed, given)
+          identical(old_outlet, outlet) and sold.sells_sets_as_listed(old_feed, given)
         }
       }
     }
@@ -141,8 +141,8 @@ fn run(options: Options) {
     var line = summary(outlet, feed)
     if last_run is some(since) {
       uploaded = load_old_feed(since, old_names, outlet)
-      if all_sales.first_leaver(uploaded, items) is some(leaver) {
-        fail Failure.bad_input(leaver_message(leaver, outlet))
+      if all_sales.first_unsold_in_sold_set(uploaded, items) is some(unsold) {
+        fail Failure.bad_input(unsold_message(unsold, outlet))
       }
 
       proof feeds.true_feed_has_no_clash(feed, stock_as_read, all_sales, outlet)
@@ -201,10 +201,10 @@ fn load_old_feed(since: Path, names: [Text], outlet: Outlet) -> List<Listing> {
 }
 
 // Only the seller knows whether the set's buyer got the copy.
-fn leaver_message(leaver: sales.Leaver, outlet: Outlet) -> Text {
-  "the set {leaver.set} is sold, but {outlet.name}'s old feed lists it with {leaver.id}, which "
-    + "isn't. Add {leaver.id} to the sales or, if you still have it, record the copies that were "
-    + "sold in place of {leaver.set}"
+fn unsold_message(unsold: sales.UnsoldInSoldSet, outlet: Outlet) -> Text {
+  "the set {unsold.set} is sold, but {outlet.name}'s old feed lists it with {unsold.id}, which "
+    + "isn't. Add {unsold.id} to the sales or, if you still have it, record the copies that were "
+    + "sold in place of {unsold.set}"
 }
 
 fn feed_output(folder: Path, outlet: Outlet, feed: Feed) -> Output {

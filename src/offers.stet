@@ -38,7 +38,7 @@ pub type Problem =
   | flawed_copy(Id)
   | sold_copy(Id)
   | several_sellers
-  | not_one_work
+  | no_common_volume_count
   | different_works(Id, Id)
 
 // Enough for a seller to recognize a copy or a set, even one that's badly described.
@@ -72,7 +72,7 @@ pub fn Problem.message(self) -> Text {
     :flawed_copy(id) => "its copy {id} is held back"
     :sold_copy(id) => "its copy {id} is sold"
     :several_sellers => "its copies have different sellers"
-    :not_one_work => "it and its copies need the same volume_count, of 2 or more"
+    :no_common_volume_count => "it and its copies need the same volume_count, of 2 or more"
     :different_works(first, other) =>
       "its copies {first} and {other} differ in their authors or in their editions' titles"
   }

@@ -64,7 +64,7 @@ test "whole books that can't be a set are still sold alone" {
     book("a", "novel", `"set": "s", "price": 1`),
     book("b", "blank", `"set": "s", "price": 1, "title": "Çile"`),
   ])
-  expect found.sets[0].outcome == :flawed(:not_one_work)
+  expect found.sets[0].outcome == :flawed(:no_common_volume_count)
   expect found.copies.all(item => item.outcome is :ready(_))
 }
 
@@ -96,10 +96,11 @@ test "a set whose volumes have different titles needs its own" {
 test "a set that doesn't hold together can't be sold" {
   expect items_of([]).sets[0].outcome == :flawed(:empty_set)
   expect items_of([volume(1), volume(5)]).sets[0].outcome == :flawed(:flawed_copy("v5"))
-  expect items_of([volume(1)], `, "volume_count": 2`).sets[0].outcome == :flawed(:not_one_work)
+  expect items_of([volume(1)], `, "volume_count": 2`).sets[0].outcome
+    == :flawed(:no_common_volume_count)
 
   novel = book("k", "novel", `"set": "s"`)
-  expect items_of([volume(2), novel]).sets[0].outcome == :flawed(:not_one_work)
+  expect items_of([volume(2), novel]).sets[0].outcome == :flawed(:no_common_volume_count)
 
   twin = book("k", "saga", `"set": "s", "volumes": [1]`)
   expect items_of([volume(1), twin]).sets[0].outcome == :flawed(:repeated_volume(1))

@@ -11,7 +11,7 @@ pub data Sales { copies: Map<Id, Int> = Map(), sets: Map<Id, Int> = Map() }
 pub data SoldCopy { id: Id, times: Int }
 
 // An unsold copy that's no longer in the sold set that an outlet listed it in.
-pub data Leaver { id: Id, set: Id }
+pub data UnsoldInSoldSet { id: Id, set: Id }
 
 pub type Invalid = not_utf8 | unknown_id(line_number: Int, id: Text)
 
@@ -77,31 +77,31 @@ pub spec fn Sales.sells_listed(self, id: Id, feed: [Listing]) -> Bool {
 }
 
 // Each copy that the feed has in a sold set counts as sold, whatever set it's in today.
-pub spec fn Sales.cover(self, feed: [Listing], given: Stock) -> Bool {
+pub spec fn Sales.sells_sets_as_listed(self, feed: [Listing], given: Stock) -> Bool {
   every book in given.copies {
     if @sells_listed(book.id, feed) { @sells_copy(book) }
   }
 }
 
-pub fn Sales.has_copy(self, book: Book) -> Bool {
+pub fn Sales.has_sold_copy(self, book: Book) -> Bool {
   claim result == @sells_copy(book)
 
   @copies.has(book.id) or book.set is some(id) and @sets.has(id)
 }
 
-pub fn Sales.has_set(self, set: BookSet, members: [Book]) -> Bool {
+pub fn Sales.has_sold_set(self, set: BookSet, members: [Book]) -> Bool {
   claim every stock: Stock {
     if identical(members, stock.copies.filter(book => book.set == set.id)) {
       result == @sells_set(set, stock)
     }
   }
 
-  @sets.has(set.id) or not members.is_empty() and members.all(book => @has_copy(book))
+  @sets.has(set.id) or not members.is_empty() and members.all(book => @has_sold_copy(book))
 }
 
-pub fn Sales.first_leaver(self, feed: [Listing], items: Items) -> Leaver? {
+pub fn Sales.first_unsold_in_sold_set(self, feed: [Listing], items: Items) -> UnsoldInSoldSet? {
   claim every given: Stock {
-    if items.are_of(given, self) and result is none { @cover(feed, given) }
+    if items.are_of(given, self) and result is none { @sells_sets_as_listed(feed, given) }
   }
 
   if @sets.is_empty() { return none }
@@ -116,7 +116,7 @@ pub fn Sales.first_leaver(self, feed: [Listing], items: Items) -> Leaver? {
   for row in feed {
     set = sold_sets.find(row.id) else continue
     for listed in row.copies {
-      if unsold.find(listed) is some(id) { return Leaver { id, set } }
+      if unsold.find(listed) is some(id) { return UnsoldInSoldSet { id, set } }
     }
   }
 
@@ -125,7 +125,7 @@ pub fn Sales.first_leaver(self, feed: [Listing], items: Items) -> Leaver? {
 
 // Each copy that's sold, once, in the stock's order.
 pub fn Sales.tally(self, stock: Stock) -> List<SoldCopy> {
-  stock.copies.filter_map(book => if @has_copy(book) {
+  stock.copies.filter_map(book => if @has_sold_copy(book) {
     SoldCopy { id: book.id, times: @times_sold(book) }
   } else {
     none

@@ -45,14 +45,14 @@ test "a file in UTF-16 is refused" {
 
 test "a set is sold by its id, or with the last of its copies" {
   given = shelf()
-  expect read_one(each("s", "b\na"), given).has_set(given.sets[0], given.copies[..2])
-  expect not read_one(each("", "a\na"), given).has_set(given.sets[0], given.copies[..2])
+  expect read_one(each("s", "b\na"), given).has_sold_set(given.sets[0], given.copies[..2])
+  expect not read_one(each("", "a\na"), given).has_sold_set(given.sets[0], given.copies[..2])
 }
 
 test "a set with no copies is only sold by its id" {
   given = stock_of([])
-  expect read_one("s", given).has_set(given.sets[0], [])
-  expect not read_one("", given).has_set(given.sets[0], [])
+  expect read_one("s", given).has_sold_set(given.sets[0], [])
+  expect not read_one("", given).has_sold_set(given.sets[0], [])
 }
 
 test "the tally has each sold copy once" {

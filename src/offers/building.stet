@@ -108,7 +108,7 @@ fn Index.copy_item(self, book: Book, extents: Map<Id, Extent>, sold: Sales) -> I
 
   known = @details_of(book)
   label = Label { id: book.id, seller: book.seller, title: known.title }
-  if sold.has_copy(book) { return Item { label, outcome: :sold } }
+  if sold.has_sold_copy(book) { return Item { label, outcome: :sold } }
 
   offer = @offer_alone(book, known, extents) catch problem {
     return Item { label, outcome: :flawed(problem) }
@@ -119,7 +119,7 @@ fn Index.copy_item(self, book: Book, extents: Map<Id, Extent>, sold: Sales) -> I
 
 fn Index.set_item(self, set: BookSet, books: [Book], sold: Sales) -> Item {
   claim result.label.id == set.id
-  claim (result.outcome is :sold) == sold.has_set(set, books)
+  claim (result.outcome is :sold) == sold.has_sold_set(set, books)
   claim if result.outcome is :ready(offer) { offer.is_unsold(sold) }
   claim if result.outcome is :ready(offer) {
     is_permutation(offer.books, books) and offer.price == set.price and every stock: Stock {
@@ -133,8 +133,8 @@ fn Index.set_item(self, set: BookSet, books: [Book], sold: Sales) -> Item {
 
   known = @details_of_set(set, books)
   label = Label { id: set.id, seller: books.first()?.seller, title: known.title }
-  if sold.has_set(set, books) { return Item { label, outcome: :sold } }
-  if books.first_where(book => sold.has_copy(book)) is some(gone) {
+  if sold.has_sold_set(set, books) { return Item { label, outcome: :sold } }
+  if books.first_where(book => sold.has_sold_copy(book)) is some(gone) {
     return Item { label, outcome: :flawed(:sold_copy(gone.id)) }
   }
 
@@ -200,9 +200,9 @@ fn Index.offer_together(self, set: BookSet, books: [Book], known: Details) -> Of
 
   if books.any(book => book.seller != books[0].seller) { fail Problem.several_sellers }
 
-  volume_count = known.volume_count else fail Problem.not_one_work
+  volume_count = known.volume_count else fail Problem.no_common_volume_count
   if volume_count < 2 or books.any(book => @details_of(book).volume_count != volume_count) {
-    fail Problem.not_one_work
+    fail Problem.no_common_volume_count
   }
 
   // A volume of another work would fill the place of one that's missing.
