@@ -51,7 +51,8 @@ spec fn times_offered(id: Id, rows: [Listing]) -> Int { rows.sum(row => row.copi
 spec fn times_listed(id: Id, rows: [Listing]) -> Int { rows.count(row => row.id == id) }
 spec fn times_held(id: Id, rows: [Held]) -> Int { rows.count(row => row.label.id == id) }
 
-// The rules of a feed, from the stock on. What's sold has no place, and all else has one.
+// The rules of a feed, from the stock on. What's sold has no place, and all else has just one, so
+// nothing vanishes, and no copy is offered both alone and in a set, or both offered and held back.
 pub spec fn Feed.is_true_to(self, stock: Stock, sold: Sales, outlet: Outlet) -> Bool {
   (every book in stock.copies { @places_of_copy(book.id) == Int(not sold.sells_copy(book)) })
     and (every set in stock.sets {
@@ -89,21 +90,18 @@ pub fn plan(items: Items, outlet: Outlet) -> Feed {
     plan_is_true(result, items, stock, sold, outlet)
   }
 
+  // The proof of the claim above needs these two.
   claim every set in result.sets { is_faithful_to_one(set, items.sets, outlet) }
   claim every single in result.singles { is_faithful_to_one(single, items.copies, outlet) }
 
-  // No copy is offered both alone and in a set.
-  claim every single in result.singles { not is_in_a_set(single.id, result.sets) }
-
-  // No unsold copy vanishes, and no copy that's offered in a set is reported as held back.
+  // This says more than the counts, which go by ids: a copy that's held back is reported with its
+  // own seller and title.
   claim every item in items.copies {
     item.outcome is :sold
       or is_in_a_set(item.label.id, result.sets)
       or (any single in result.singles { single.id == item.label.id })
       or (any held in result.held_copies { held.label == item.label })
   }
-
-  claim every held in result.held_copies { not is_in_a_set(held.label.id, result.sets) }
 
   (sets, held_sets) = if outlet.takes_sets {
     list_each(items.sets, outlet)
@@ -136,15 +134,14 @@ fn copies_in(sets: [Listing]) -> Set<Id> {
 }
 
 fn list_each(items: [Item], outlet: Outlet) -> (List<Listing>, List<Held>) {
+  // The proof that a feed is true to the stock needs these two.
   claim every id: Id {
     times_listed(id, result.0) + times_held(id, result.1) == times_given(id, items)
   }
 
   claim every listing in result.0 { is_faithful_to_one(listing, items, outlet) }
-  claim every listing in result.0 {
-    any item in items { listing.id == item.label.id }
-  }
 
+  // These two say more than the count, since they go by a whole label and not just its id.
   claim every held in result.1 {
     any item in items { held.label == item.label }
   }
