@@ -1,6 +1,8 @@
 // sahaf STOCK OUTLETS --out FOLDER [--sold FILE]... [--since FOLDER]
 //
 // Reads every input and works out every output before it writes any.
+part main/out_folder
+
 import cli
 import io
 import system
@@ -37,6 +39,14 @@ Options is cli.Cli {
 type Failure = bad_input(Text) | write_failed(Text)
 
 data Output { path: Path, text: Text }
+
+// All that a run is going to write. The names are those of its files in feeds/ and in changes/.
+data Draft {
+  outputs: List<Output> = [],
+  feed_names: List<Text> = [],
+  changes_names: List<Text> = [],
+  summaries: List<Text> = [],
+}
 
 fn read_input(file: Path) -> List<u8> {
   io.read(file) catch e { fail Failure.bad_input("{e}") }
@@ -132,12 +142,14 @@ fn run(options: Options) {
   prove every (outlet, feed) in plans { feed == feeds.plan(items, outlet) }
   prove every (outlet, feed) in plans { feed.is_true_to(stock_as_read, all_sales, outlet) }
 
-  folder = options.out.path()
   last_run = options.since?.path()
-  old_names = if last_run is some(since) { old_feed_names(since, folder) } else { [] }
-  var outputs = List<Output>(), summaries = List<Text>()
+  old_names = if last_run is some(since) { old_feed_names(since) } else { [] }
+  out = accept_out_folder(options) catch io.Error(e) { fail Failure.write_failed("{e}") }
+  folder = out.path
+  var draft = Draft {}
   for (outlet, feed) in plans {
-    outputs.push(feed_output(folder, outlet, feed))
+    draft.outputs.push(feed_output(folder, outlet, feed))
+    draft.feed_names.push(feed_name(outlet, outlet.format))
     var line = summary(outlet, feed)
     if last_run is some(since) {
       uploaded = load_old_feed(since, old_names, outlet)
@@ -147,30 +159,20 @@ fn run(options: Options) {
 
       proof feeds.true_feed_has_no_clash(feed, stock_as_read, all_sales, outlet)
       changed = changes.between(uploaded, feed.listings())
-      outputs.push(changes_output(folder, outlet, changed))
+      draft.outputs.push(changes_output(folder, outlet, changed))
+      draft.changes_names.push(feed_name(outlet, outlet.format))
       line += "; {changes_summary(changed)}"
     }
 
-    summaries.push(line)
+    draft.summaries.push(line)
   }
 
-  outputs.push(Output { path: "{folder}/catalog.html", text: catalog.page(items).text() })
-  outputs.push(Output { path: "{folder}/held-back.csv", text: exports.held_back_text(plans) })
+  draft.outputs.push(Output { path: "{folder}/catalog.html", text: catalog.page(items).text() })
+  draft.outputs.push(Output { path: "{folder}/held-back.csv", text: exports.held_back_text(plans) })
 
-  for output in outputs {
-    check_not_same(options.stock.path(), output.path)
-    check_not_same(options.outlets.path(), output.path)
-    for file in sales_files { check_not_same(file, output.path) }
-    if last_run is some(since) { check_outside(output.path, "{since}/feeds") }
-  }
+  leftovers = out.write(draft) catch io.Error(e) { fail Failure.write_failed("{e}") }
 
-  names = plans.map(((outlet, _)) => feed_name(outlet, outlet.format))
-  has_changes = last_run is not none
-  leftovers = save_all(folder, outputs, names, has_changes) catch io.Error(e) {
-    fail Failure.write_failed("{e}")
-  }
-
-  for line in summaries { Console.print(line) }
+  for line in draft.summaries { Console.print(line) }
   if not sales_files.is_empty() { report_sales(sold_copies) }
   if last_run is some(since) {
     report_old_strays(since, old_names, plans.map(((outlet, _)) => outlet))
@@ -179,13 +181,8 @@ fn run(options: Options) {
   for warning in leftovers { io.print_error("sahaf: {warning}") }
 }
 
-fn old_feed_names(since: Path, out: Path) -> List<Text> {
-  names = io.list_names("{since}/feeds") catch e { fail Failure.bad_input("{e}") }
-
-  // A second run would compare with the first, and lose its withdrawals.
-  check_not_same(since, out)
-  check_no_feeds(out)
-  names
+fn old_feed_names(since: Path) -> List<Text> {
+  io.list_names("{since}/feeds") catch e { fail Failure.bad_input("{e}") }
 }
 
 fn load_old_feed(since: Path, names: [Text], outlet: Outlet) -> List<Listing> {
@@ -222,62 +219,6 @@ fn changes_output(folder: Path, outlet: Outlet, changed: [Change]) -> Output {
 }
 
 fn feed_name(outlet: Outlet, format: Format) -> Text { "{outlet.name}.{format.name}" }
-
-fn check_not_same(input: Path, output: Path) {
-  is_same = io.is_same_file(input, output) catch e { fail Failure.write_failed("{e}") }
-  if is_same {
-    fail Failure.bad_input("{input} would be overwritten, so choose another --out")
-  }
-}
-
-fn check_outside(file: Path, folder: Path) {
-  is_inside = io.is_within(file, folder) catch e { fail Failure.write_failed("{e}") }
-  if is_inside {
-    fail Failure.bad_input("{file} is in {folder}, so choose another --out")
-  }
-}
-
-// They may be the only record of what an outlet has, which the next run needs for its withdrawals.
-fn check_no_feeds(out: Path) {
-  found = io.stat("{out}/feeds") catch e { fail Failure.write_failed("{e}") }
-  if found is some(feeds) and feeds.kind is :folder {
-    fail Failure.bad_input(
-      "{out} already has a feeds folder. If you uploaded it, use it as --since and choose "
-        + "another --out. If you didn't, delete it"
-    )
-  }
-}
-
-// Returns a warning for each file that's left from an earlier run. It may offer copies that have
-// been sold, but it isn't ours to delete.
-fn save_all(folder: Path, outputs: [Output], feed_names: [Text], has_changes: Bool) -> List<Text> {
-  io.make_folders(folder)
-
-  // Without this, two runs could leave one's feeds beside the other's list of what's held back.
-  _lock = io.lock("{folder}/")
-  if has_changes {
-    check_no_feeds(folder)  // Another run may have written some since this one started.
-    io.make_folders("{folder}/changes")
-  }
-
-  io.make_folders("{folder}/feeds")
-  for output in outputs { io.save(output.path, output.text) }
-
-  leftover_feeds = strays(io.list_names("{folder}/feeds"), feed_names)
-    .map(name => "feeds/{name} belongs to no outlet, and wasn't updated")
-  leftover_feeds + leftover_changes(folder, if has_changes { feed_names } else { [] })
-}
-
-fn leftover_changes(folder: Path, written: [Text]) -> List<Text> {
-  names = io.list_names("{folder}/changes") catch e {
-    if e.reason is :missing | :not_folder { return [] }
-
-    // All the files were written, so the run succeeds.
-    return ["couldn't look for old changes: {e}"]
-  }
-
-  strays(names, written).map(name => "changes/{name} wasn't written by this run")
-}
 
 fn report_old_strays(since: Path, names: [Text], all: [Outlet]) {
   known = all.flat_map(outlet => Format.all.map(format => feed_name(outlet, format)))
