@@ -47,23 +47,23 @@ fn OutFolder.refuse_overwriting_input(self, output: Path) {
 
 fn refuse_same(input: Path, output: Path) {
   if io.is_same_file(input, output) {
-    fail Failure.bad_input("{input} would be overwritten, so choose another --out")
+    fail BadInput { message: "{input} would be overwritten, so choose another --out" }
   }
 }
 
 fn refuse_inside(file: Path, folder: Path) {
   if io.is_within(file, folder) {
-    fail Failure.bad_input("{file} is in {folder}, so choose another --out")
+    fail BadInput { message: "{file} is in {folder}, so choose another --out" }
   }
 }
 
 // They may be the only record of what an outlet has, which the next run needs for its withdrawals.
 fn refuse_feeds_in(out: Path) {
   if io.stat("{out}/feeds") is some(feeds) and feeds.kind is :folder {
-    fail Failure.bad_input(
-      "{out} already has a feeds folder. If you uploaded it, use it as --since and choose "
-        + "another --out. If you didn't, delete it"
-    )
+    fail BadInput {
+      message: "{out} already has a feeds folder. If you uploaded it, use it as --since and choose "
+        + "another --out. If you didn't, delete it",
+    }
   }
 }
 
@@ -82,4 +82,8 @@ fn leftover_changes(folder: Path, written: [Text]) -> List<Text> {
   }
 
   strays(names, written).map(name => "changes/{name} wasn't written by this run")
+}
+
+fn strays(names: [Text], known: [Text]) -> List<Text> {
+  names.filter(name => not name.starts_with(".") and not known.has(name))
 }
