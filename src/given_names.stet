@@ -27,7 +27,8 @@ pub fn short_forms(text: Str) -> List<(Text, Text)> {
 fn shorten(given_name: Str) -> Text {
   claim is_initial_of(result, given_name)
 
-  "{given_name.char_list()[0]}."
+  letter = given_name.chars.first() else panic("a given name has letters")
+  "{letter}."
 }
 
 // Says for each word whether it's a given name. An institution has none. Otherwise a word is one
@@ -46,13 +47,14 @@ fn find_given_names(words: [Str]) -> List<Bool> {
   var is_surname_ahead = false
   for at in reverse 1..words.size {
     (word, next) = (words[at - 1], words[at])
-    is_surname_ahead = match role_of(next) {
+    is_next_like_name = starts_as_name(next)
+    is_surname_ahead = match role_of(next, is_next_like_name) {
       :surname => true
       :addition => is_surname_ahead
       :boundary => false
     }
 
-    is_given_name[at - 1] = is_surname_ahead and is_plain_name(word) and starts_as_name(next)
+    is_given_name[at - 1] = is_surname_ahead and is_next_like_name and is_plain_name(word)
   }
 
   is_given_name
@@ -77,8 +79,8 @@ table listed_role(small_word: Str) -> Role? {
   else             => none
 }
 
-fn role_of(word: Str) -> Role {
-  if not starts_as_name(word) and not has_only_single_letters(word) { return :boundary }
+fn role_of(word: Str, is_like_name: Bool) -> Role {
+  if not is_like_name and not has_only_single_letters(word) { return :boundary }
 
   (own, rest) = unicode.split_prefix_where(word, c => not separates_people(c, word))
   bare = bare_form(own)
@@ -92,10 +94,10 @@ fn role_of(word: Str) -> Role {
 // Particles such as "de" and "von" aren't plain. Nor is a word with punctuation, which may be
 // initials or hold a surname, as "Eyüboğlu," and "Eyüboğlu-Vedat" do.
 fn is_plain_name(word: Str) -> Bool {
-  letters = word.char_list()
-  letters.size > 2
-    and unicode.is_upper(letters[0])
-    and letters.all(c => unicode.is_letter(c))
+  word.char_count() > 2
+    and word.chars.first() is some(first)
+    and unicode.is_upper(first)
+    and word.chars.all(c => unicode.is_letter(c))
     and starts_as_name(word)
 }
 
