@@ -110,6 +110,7 @@ pub fn plan(items: Items, outlet: Outlet) -> Feed {
     ([], unsold.map(item => Held { label: item.label, reason: :sets_not_taken }))
   }
 
+  // Each unsold set has one place.
   prove every id: Id {
     times_listed(id, sets) + times_held(id, held_sets) == times_given(id, items.sets)
   }
@@ -117,6 +118,8 @@ pub fn plan(items: Items, outlet: Outlet) -> Feed {
   in_sets = copies_in(sets)
   (singles, held_copies) =
     list_each(items.copies.filter(item => not in_sets.has(item.label.id)), outlet)
+
+  // So has each unsold copy, unless a listed set already offers it.
   prove every id: Id {
     times_listed(id, singles) + times_held(id, held_copies)
       == if is_in_a_set(id, sets) { 0 } else { times_given(id, items.copies) }
